@@ -1,0 +1,23 @@
+# Notes
+
+## Open questions
+SPEC.md is silent on these. Each has the answer that the program gives today.
+
+- **Which hours and pages are the free ones, when rates differ?** Those at the highest rate. A
+  schedule can choose the lowest instead. If the agency doesn't say, try both before calling its
+  quote wrong.
+- **What is rounded?** The whole request's time for each kind of labor and each grade, after the free
+  time is taken off. An agency that rounds each part by itself will get another figure.
+- **Is a fee that equals the threshold waived?** No, since the spec says "below". For a schedule that
+  waives "$25.00 or less", enter 25.01.
+- **Do free hours cover review as well as searching?** They're one allowance for all the labor that
+  the category pays for, unless the schedule names the labor that they cover.
+
+## Rules that must always hold
+1. Work that my category doesn't owe adds exactly nothing to my fee, and uses none of my allowances.
+2. A shared search is charged once, and goes away only when none of its parts remains.
+3. I get my free hours and pages once for the request, and I get all that I can use.
+4. A fee below the threshold is waived, and any other is owed in full.
+5. The price shown without a part is what the request would cost if I'd never asked for that part.
+6. Dropping a part never raises my fee.
+7. The gap that I'm shown is exactly the difference between the quote and the recomputed fee.
