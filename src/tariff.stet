@@ -1,0 +1,99 @@
+// Turns a request's total minutes and pages into a bill. It only ever sees totals, so it can't give
+// an allowance twice or round a part by itself.
+import ./amounts { Amount, Count, Price, TooLarge, Usd }
+
+// Labor is counted in minutes and priced by the hour. Copying is counted and priced by the page.
+pub table Work | is_labor: Bool {
+  search       | true
+  review       | true
+  copying      | false
+}
+
+// How much of a charge the requester owes: none, all, or what's left after an allowance.
+pub type Liability = exempt | in_full | after_free_time | after_free_pages
+
+// One thing that an agency bills for, such as searching at the rate named "clerical".
+pub data Charge { work: Work, rate: Text, price: Price, liability: Liability }
+
+// With `nearest`, half a step rounds up.
+pub type Direction = up | nearest | down
+pub type Step = Int where it >= 1
+pub data Rounding { step_minutes: Step = 1, direction: Direction = :up }
+
+// A fee schedule as it applies to one category of requester. The allowances are spent on the
+// charges in the order that they're listed.
+pub data Tariff {
+  charges: List<Charge>,
+  free_minutes: Count = 0,
+  free_pages: Count = 0,
+  rounding: Rounding = Rounding {},
+  waive_below: Amount = 0,
+}
+
+// How one charge was worked out. The counts are minutes for labor, and pages for copying.
+pub data Line {
+  charge: Charge,
+  estimated: Count,
+  free: Count,    // covered by an allowance
+  billed: Count,  // what's left to pay for, after rounding
+  amount: Amount,
+}
+
+// `fee` is what the requester owes: the subtotal, or nothing if that's below the threshold.
+pub data Bill { lines: List<Line>, subtotal: Amount, fee: Amount }
+
+pub fn Bill.is_waived(self) -> Bool { @fee < @subtotal }
+
+// Prices a workload, which has the request's total for each of the charges. The bill has a line for
+// each of them too.
+pub fn Tariff.bill(self, workload: [Count]) -> Bill {
+  require workload.size == @charges.size
+
+  var lines = List<Line>(), subtotal: Amount = 0
+  var minutes_left: Count = @free_minutes, pages_left: Count = @free_pages
+  for at, charge in @charges {
+    estimated = workload[at]
+    free = match charge.liability {
+      :exempt | :in_full => 0
+      :after_free_time => spend(edit minutes_left, estimated)
+      :after_free_pages => spend(edit pages_left, estimated)
+    }
+
+    owed = if charge.liability is :exempt { 0 } else { estimated - free }
+    billed = if charge.work.is_labor { @rounding.round(owed) } else { owed }
+    amount = charge.cost(billed)
+    subtotal = subtotal.checked_add(amount) else fail TooLarge {}
+    lines.push(Line { charge, estimated, free, billed, amount })
+  }
+
+  Bill { lines, subtotal, fee: if subtotal < @waive_below { 0 } else { subtotal } }
+}
+
+// Takes as much of `wanted` out of an allowance as it has left, and returns how much that was.
+fn spend(edit allowance: Count, wanted: Count) -> Count {
+  spent = min(allowance, wanted)
+  allowance -= spent
+  spent
+}
+
+fn Rounding.round(self, minutes: Count) -> Count {
+  over = minutes % @step_minutes
+  short = @step_minutes - over
+  goes_up = match @direction {
+    :up => over > 0
+    :nearest => over >= short
+    :down => false
+  }
+
+  if not goes_up { return minutes - over }
+  minutes.checked_add(short) else fail TooLarge {}
+}
+
+// Rounds to the nearest cent, and half a cent up.
+fn Charge.cost(self, billed: Count) -> Amount {
+  price_units_per_cent = 100
+  priced_per = if @work.is_labor { 60 } else { 1 }
+  cents = billed.mul_div(@price.units, priced_per * price_units_per_cent, :half_up)
+    else fail TooLarge {}
+  Usd.units(cents)
+}

@@ -1,0 +1,86 @@
+fn search(price: Price, liability: Liability = :in_full) -> Charge {
+  Charge { work: :search, rate: "staff", price, liability }
+}
+
+fn copying(price: Price, liability: Liability = :in_full) -> Charge {
+  Charge { work: :copying, rate: "paper", price, liability }
+}
+
+test "labor is priced by the hour, and copies by the page" {
+  bill = Tariff { charges: [search(30), copying(0.15)] }.bill([90, 200])
+  expect bill.lines.map(line => line.amount) == [45, 30]
+  expect bill.fee == 75
+}
+
+test "each line is rounded to the nearest cent, and half a cent up" {
+  expect Tariff { charges: [search(20)] }.bill([1]).fee == 0.33
+  expect Tariff { charges: [search(20)] }.bill([2]).fee == 0.67
+  expect Tariff { charges: [copying(0.125), copying(0.125)] }.bill([1, 1]).fee == 0.26
+}
+
+test "exempt work costs nothing, and leaves the allowance alone" {
+  tariff = Tariff {
+    charges: [search(90, :exempt), search(30, :after_free_time)],
+    free_minutes: 60,
+    rounding: Rounding { step_minutes: 15 },
+  }
+
+  expect tariff.bill([Int.max_value(), 120]).fee == 30
+}
+
+test "an allowance is spent once, on its own charges in order" {
+  tariff = Tariff {
+    charges: [
+      search(90),
+      search(60, :after_free_time),
+      search(30, :after_free_time),
+      copying(0.5, :after_free_pages),
+      copying(0.1, :after_free_pages),
+    ],
+    free_minutes: 120,
+    free_pages: 100,
+  }
+
+  bill = tariff.bill([10, 45, 135, 130, 20])
+  expect bill.lines.map(line => line.free) == [0, 45, 75, 100, 0]
+  expect bill.lines.map(line => line.amount) == [15, 0, 30, 15, 2]
+}
+
+test "labor is rounded in the schedule's direction" {
+  (direction, expected) = each(
+    (Direction.up, [0, 10, 10, 10, 10, 20]),
+    (Direction.nearest, [0, 0, 0, 10, 10, 10]),
+    (Direction.down, [0, 0, 0, 0, 10, 10]),
+  )
+
+  rounding = Rounding { step_minutes: 10, direction }
+  for at, minutes in [0, 1, 4, 5, 10, 11] { expect rounding.round(minutes) == expected[at] }
+}
+
+test "rounding comes after the allowance, and leaves pages alone" {
+  tariff = Tariff {
+    charges: [search(60, :after_free_time), copying(1)],
+    free_minutes: 20,
+    rounding: Rounding { step_minutes: 15 },
+  }
+
+  expect tariff.bill([21, 7]).lines.map(line => line.billed) == [15, 7]
+  expect tariff.bill([20, 0]).fee == 0
+}
+
+test "a fee below the threshold is waived, and one that reaches it is owed in full" {
+  tariff = Tariff { charges: [copying(0.01)], waive_below: 25 }
+  expect tariff.bill([2499]) is Bill { subtotal: 24.99, fee: 0, .. }
+  expect tariff.bill([2499]).is_waived()
+  expect tariff.bill([2500]).fee == 25
+  expect not tariff.bill([2500]).is_waived()
+  expect not tariff.bill([0]).is_waived()
+}
+
+test "a figure that doesn't fit is refused" {
+  most = Int.max_value()
+  expect Tariff { charges: [copying(0.01)] }.bill([most]).fee.units == most
+  expect Tariff { charges: [copying(0.02)] }.bill([most]) fails TooLarge {}
+  expect Tariff { charges: [copying(0.01), copying(0.01)] }.bill([most, 1]) fails TooLarge {}
+  expect Rounding { step_minutes: 10 }.round(most) fails TooLarge {}
+}
