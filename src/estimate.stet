@@ -1,0 +1,49 @@
+// Prices a request whole, and then with each of its parts omitted.
+import ./amounts { Amount, Count, TooLarge }
+import ./tariff { Bill, Tariff }
+
+// A piece of work, which is done once for all the parts that need it. `charge` is a position in the
+// tariff's charges, and `parts` are positions in the request's parts.
+pub data Task { charge: Size, units: Count, parts: List<Size> }
+
+pub data Estimate { bill: Bill, fees_without: List<Amount> }
+
+pub fn price(tariff: Tariff, tasks: [Task], part_count: Size) -> Estimate {
+  require every task in tasks { task.fits(tariff.charges.size, part_count) }
+
+  tally = Tally.of(tasks, tariff.charges.size, part_count)
+  bill = tariff.bill(tally.whole)
+  var fees_without = List<Amount>()
+  for part in 0..part_count { fees_without.push(tariff.bill(tally.without(part)).fee) }
+  Estimate { bill, fees_without }
+}
+
+fn Task.fits(self, charge_count: Size, part_count: Size) -> Bool {
+  @charge < charge_count and not @parts.is_empty() and @parts.all(part => part < part_count)
+}
+
+// The part whose omission would do away with this task, or none if another part would still need
+// it.
+fn Task.sole_part(self) -> Size? {
+  first = try @parts.first()
+  if @parts.all(part => part == first) { first } else { none }
+}
+
+// The total for each charge, and how much of it each part alone needs. With those, omitting a part
+// is a subtraction, and doesn't take another pass over the tasks.
+type Tally { whole: List<Count>, own: List<List<Count>> }
+
+fn Tally.of(tasks: [Task], charge_count: Size, part_count: Size) -> Tally {
+  var whole = List<Count>.filled(charge_count, 0)
+  var own = List.filled(part_count, whole)
+  for task in tasks {
+    whole[task.charge] = whole[task.charge].checked_add(task.units) else fail TooLarge {}
+    if task.sole_part() is some(part) { own[part][task.charge] += task.units }
+  }
+
+  Tally { whole, own }
+}
+
+fn Tally.without(self, part: Size) -> List<Count> {
+  List<Count>.filled_by(@whole.size, charge => @whole[charge] - @own[part][charge])
+}
