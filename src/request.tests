@@ -1,0 +1,51 @@
+const sample = `
+  {
+    "category": "media",
+    "parts": [
+      {"name": "Emails", "review": {"clerk": "1.5h"}, "pages": {"paper": 40}},
+      {"name": "Texts", "search": {"clerk": "20m"}}
+    ],
+    "shared_searches": [
+      {"name": "Server", "parts": ["Texts", "Emails"], "search": {"clerk": "3h"}},
+      {"name": "Phone", "parts": ["Texts"], "search": {}}
+    ]
+  }
+  `
+
+fn tasks_of(source: Str) -> List<Task> {
+  charges = [(Work.copying, "paper"), (Work.search, "clerk"), (Work.review, "clerk")].map(
+    ((work, rate)) => Charge { work, rate, price: 1, liability: :in_full }
+  )
+  Request.from_json(source).tasks(charges)
+}
+
+test "each piece of work is listed once, with the parts that need it" {
+  expect tasks_of(sample) == [
+    Task { charge: 2, units: 90, parts: [0] },
+    Task { charge: 0, units: 40, parts: [0] },
+    Task { charge: 1, units: 20, parts: [1] },
+    Task { charge: 1, units: 180, parts: [1, 0] },
+  ]
+}
+
+fn mistake_after(right: Str, wrong: Str) -> Text {
+  _ = tasks_of(sample.replace(right, wrong)) catch e { return "{e}" }
+  panic("it was accepted")
+}
+
+test "a request that contradicts itself or the schedule is refused" {
+  expect mistake_after(`"paper"`, `"clerk"`)
+    == `the schedule has no page rate "clerk", which "Emails" uses for copying`
+  expect mistake_after(`"clerk": "3h"`, `"paper": "3h"`)
+    == `the schedule has no hourly rate "paper", which "Server" uses for search`
+  expect mistake_after(`["Texts"]`, `["Calls"]`)
+    == `the search "Phone" names "Calls", which isn't a part`
+  expect mistake_after(`["Texts"]`, `[]`) == `the search "Phone" names no parts`
+  expect mistake_after(`"name": "Texts"`, `"name": "Emails"`) == `two parts are named "Emails"`
+  expect mistake_after(`"Phone"`, `"Server"`) == `two shared searches are named "Server"`
+}
+
+test "a misspelled field or a negative count is refused" {
+  expect tasks_of(sample.replace("review", "reveiw")) fails json.Error { .. }
+  expect tasks_of(sample.replace("40", "-40")) fails json.Error { path: "parts[0].pages.paper", .. }
+}
