@@ -1,0 +1,33 @@
+const example_schedule: [u8] = embed "../examples/schedule.json"
+const example_request: [u8] = embed "../examples/request.json"
+
+fn check_example(category: Str, quote: Amount? = none) -> Findings {
+  request = Request { ..Request.from_json(example_request), category, quote }
+  check(Schedule.from_json(example_schedule), request)
+}
+
+// These figures were worked out by hand.
+test "the example's fee in each category" {
+  // 5.5h at $45, 3.25h at $20, and 1,290 pages at 10 cents.
+  expect check_example("other").bill.fee == 441.50
+  expect check_example("news media").bill.fee == 129
+
+  // 7.5h at $45, 3.25h at $20, 13h at $80, 1,350 pages at 10 cents and 40 at 50.
+  expect check_example("commercial").bill.fee == 1597.50
+  expect check_example("student") fails Mistake.unknown_category("student")
+}
+
+test "the parts are ranked by what omitting them saves" {
+  expect check_example("other").omissions == [
+    Omission { part: "Mayor's email", fee: 351.50, saving: 90 },
+    Omission { part: "Contracts", fee: 357.50, saving: 84 },
+    Omission { part: "Deputy's email", fee: 411.50, saving: 30 },
+  ]
+}
+
+test "the quote is compared to the cent" {
+  expect check_example("other").verdict is none
+  expect check_example("other", 441.50).verdict == :matches
+  expect check_example("other", 441.51).verdict == :too_high(0.01)
+  expect check_example("other", 0).verdict == :too_low(441.50)
+}
