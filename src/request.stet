@@ -52,6 +52,35 @@ pub Mistake is Shown {
   }
 }
 
+pub data NoSuchPart { name: Text }
+
+pub NoSuchPart is Shown {
+  fn text(self) -> Text { "there's no part \"{@name}\" to leave out" }
+}
+
+// The request that's left when the named parts are withdrawn. If any is, the quote goes too, since
+// it was for the whole request.
+pub fn Request.without(self, names: [Text]) -> Request {
+  for name in names {
+    if not @parts.any(part => part.name == name) { fail NoSuchPart { name } }
+  }
+
+  Request {
+    category: @category,
+    quote: if names.is_empty() { @quote } else { none },
+    parts: @parts.filter(part => not names.has(part.name)),
+    shared_searches: @shared_searches.filter_map(shared => shared.without(names)),
+  }
+}
+
+// Returns none if the last of its parts is withdrawn. A search that never had any stays, so that
+// it's still refused as a mistake.
+fn SharedSearch.without(self, names: [Text]) -> SharedSearch? {
+  parts = @parts.filter(part => not names.has(part))
+  if parts.is_empty() and not @parts.is_empty() { return none }
+  SharedSearch { ..self, parts }
+}
+
 // Lists each piece of work once, with the charge that it falls under and the parts that need it.
 pub fn Request.tasks(self, charges: [Charge]) -> List<Task> {
   var list = TaskList.new(charges), part_positions = Map<Text, Size>()

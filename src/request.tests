@@ -49,3 +49,24 @@ test "a misspelled field or a negative count is refused" {
   expect tasks_of(sample.replace("review", "reveiw")) fails json.Error { .. }
   expect tasks_of(sample.replace("40", "-40")) fails json.Error { path: "parts[0].pages.paper", .. }
 }
+
+test "a shared search stays until the last of its parts is withdrawn" {
+  request = Request.from_json(sample)
+  narrowed = request.without(["Texts"])
+  expect narrowed.parts == [request.parts[0]]
+  expect narrowed.shared_searches
+    == [SharedSearch { ..request.shared_searches[0], parts: ["Emails"] }]
+  expect request.without(["Texts", "Emails"]) == Request { category: "media", parts: [] }
+}
+
+test "the quote only stays if nothing is withdrawn" {
+  request = Request { ..Request.from_json(sample), quote: 99 }
+  expect request.without([]) == request
+  expect request.without(["Emails"]).quote is none
+}
+
+test "withdrawing hides neither a wrong name nor a search without parts" {
+  expect Request.from_json(sample).without(["Calls"]) fails NoSuchPart { name: "Calls" }
+  orphaned = Request.from_json(sample.replace(`["Texts"]`, `[]`))
+  expect orphaned.without(["Texts"]).shared_searches.has(orphaned.shared_searches[1])
+}
