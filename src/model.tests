@@ -1,0 +1,163 @@
+// Compares the whole library with a slow model, which lists every minute and page one by one, and
+// strikes out the free ones. The model calls none of the library's code.
+import ./amounts { Count, Price, Time, Usd }
+import ./fee_check
+import ./request { Part, Request, SharedSearch }
+import ./schedule { Category, FreeFirst, RoundLabor, Schedule }
+import ./tariff { Direction, Work }
+
+// There are few names, so that work often overlaps.
+type Grade = a | b | c
+type Topic = emails | texts | memos
+type Units = Int where 0 <= it <= 60
+
+// Two grades often have the same price, and some prices come to fractions of a cent.
+table Level | price: Price {
+  unpaid    | 0
+  slight    | 0.125
+  low       | 7
+  high      | 45.55
+}
+
+data Terms {
+  hourly: [Level; 3],
+  per_page: [Level; 3],
+  step: Int where 1 <= it <= 30,
+  direction: Direction,
+  free_first: FreeFirst,
+  threshold_cents: Int where 0 <= it <= 3000,
+  pays_for: [Bool; 3],
+  free_time_covers: [Bool; 2],
+  free_minutes: Units,
+  free_pages: Units,
+}
+
+type Job = own(Topic, Work, Grade, Units) | common(Topic, List<Topic>, Grade, Units)
+
+// One minute or one page.
+data Unit { work: Work, grade: Grade }
+
+fn Terms.price(self, unit: Unit) -> Int {
+  levels = if unit.work is :copying { @per_page } else { @hourly }
+  levels[Int(unit.grade)].price.units
+}
+
+fn units_to_do(jobs: [Job], remaining: [Topic]) -> List<Unit> {
+  var units = List<Unit>()
+  for job in jobs {
+    match job {
+      :own(topic, work, grade, count) => if remaining.has(topic) {
+        units.grow_by(count, Unit { work, grade })
+      }
+      :common(first, others, grade, count) => {
+        if remaining.any(topic => topic == first or others.has(topic)) {
+          units.grow_by(count, Unit { work: :search, grade })
+        }
+      }
+    }
+  }
+
+  units
+}
+
+fn strike_out(edit units: List<Unit>, terms: Terms, allowance: Int, covered: [Work]) {
+  sign = if terms.free_first is :highest_rate { -1 } else { 1 }
+  units.sort_by(unit => (sign * terms.price(unit), Int(unit.work), Int(unit.grade)))
+  for _ in 0..allowance {
+    if units.find_where(unit => covered.has(unit.work)) is some(at) { _ = units.remove(at) }
+  }
+}
+
+fn model_rounding(terms: Terms, minutes: Int) -> Int {
+  var below = minutes, above = minutes
+  while below % terms.step != 0 { below -= 1 }
+  while above % terms.step != 0 { above += 1 }
+  match terms.direction {
+    :up => above
+    :down => below
+    :nearest => if minutes - below < above - minutes { below } else { above }
+  }
+}
+
+fn chosen(flags: [Bool]) -> List<Work> { Work.all.filter(work => flags.get(Int(work)) == true) }
+
+fn model_fee(terms: Terms, jobs: [Job], remaining: [Topic]) -> Usd {
+  var units = units_to_do(jobs, remaining).filter(unit => terms.pays_for[Int(unit.work)])
+  strike_out(edit units, terms, terms.free_minutes, chosen(terms.free_time_covers))
+  strike_out(edit units, terms, terms.free_pages, [:copying])
+
+  var cents = 0
+  for work in Work.all {
+    for grade in Grade.all {
+      count = units.count(unit => unit == Unit { work, grade })
+      sixtieths = if work is :copying { count * 60 } else { model_rounding(terms, count) }
+      cents += (sixtieths * terms.price(Unit { work, grade }) + 3000) / 6000
+    }
+  }
+
+  Usd.units(if cents < terms.threshold_cents { 0 } else { cents })
+}
+
+// The rates are entered against the order of their names, which mustn't matter.
+fn rates_of(levels: [Level]) -> Map<Text, Price> {
+  Map.of(Grade.all.reversed(), grade => (Text(grade.name), levels[Int(grade)].price))
+}
+
+fn schedule_of(terms: Terms) -> Schedule {
+  category = Category {
+    pays_for: chosen(terms.pays_for),
+    free_time: Time { minutes: terms.free_minutes },
+    free_time_covers: chosen(terms.free_time_covers),
+    free_pages: terms.free_pages,
+  }
+
+  Schedule {
+    hourly_rates: rates_of(terms.hourly),
+    page_rates: rates_of(terms.per_page),
+    round_labor: RoundLabor { to: Time { minutes: terms.step }, direction: terms.direction },
+    free_first: terms.free_first,
+    waive_below: Usd.units(terms.threshold_cents),
+    categories: Map.of_pairs([("ours", category), ("theirs", Category { pays_for: [] })]),
+  }
+}
+
+fn request_of(jobs: [Job]) -> Request {
+  var request = Request { category: "ours", parts: Topic.all.map(t => Part { name: t.name }) }
+  for at, job in jobs {
+    match job {
+      :own(topic, work, grade, count) => {
+        edit part = request.parts[Int(topic)]
+        match work {
+          :search => part.search.get_or_insert(grade.name, Time { minutes: 0 }).minutes += count
+          :review => part.review.get_or_insert(grade.name, Time { minutes: 0 }).minutes += count
+          :copying => part.pages.get_or_insert(grade.name, 0) += count
+        }
+      }
+      :common(first, others, grade, count) => request.shared_searches.push(SharedSearch {
+        name: "search {at}",
+        parts: ([first] + others).map(topic => Text(topic.name)),
+        search: Map.of_pairs([(Text(grade.name), Time { minutes: count })]),
+      })
+    }
+  }
+
+  request
+}
+
+test "the fee and each omission match the model" (terms: Terms, jobs: List<Job>) {
+  findings = fee_check.check(schedule_of(terms), request_of(jobs))
+  expect findings.bill.fee == model_fee(terms, jobs, Topic.all)
+
+  expected = Topic.all.map(omitted => {
+    fee = model_fee(terms, jobs, Topic.all.filter(topic => topic != omitted))
+    fee_check.Omission { part: omitted.name, fee, saving: findings.bill.fee - fee }
+  })
+
+  expect findings.omissions == expected.sorted_by(omission => -omission.saving.units)
+}
+
+test "a narrowed request matches the model" (terms: Terms, jobs: List<Job>, gone: List<Topic>) {
+  narrowed = request_of(jobs).without(gone.map(topic => Text(topic.name)))
+  expect fee_check.check(schedule_of(terms), narrowed).bill.fee
+    == model_fee(terms, jobs, Topic.all.filter(topic => not gone.has(topic)))
+}
