@@ -1,0 +1,92 @@
+// Writes the findings for a person to read.
+import printf { replace_control_chars }
+import unicode
+import ./amounts { Amount, Count, Time }
+import ./fee_check { Findings, Omission, Verdict }
+import ./request { Request, SharedSearch }
+import ./tariff { Bill, Charge, Line }
+
+pub fn text(request: Request, findings: Findings) -> Text {
+  sections = [
+    "Category: {replace_control_chars(request.category)}\n",
+    bill_table(findings.bill),
+    fee_line(findings.bill) + quote_line(request.quote, findings.verdict),
+    omission_table(findings.omissions),
+    shared_search_table(request.shared_searches),
+  ]
+
+  sections.filter(section => not section.is_empty()).join("\n")
+}
+
+fn bill_table(bill: Bill) -> Text {
+  titled_table(
+    ["Work", "Rate", "Price", "Estimated", "Free", "Billed", "Amount"],
+    bill.lines.filter(line => line.estimated > 0).map(bill_row),
+    [:left, :left, :right, :right, :right, :right, :right],
+  )
+}
+
+fn bill_row(line: Line) -> List<Text> {
+  charge = line.charge
+  is_exempt = charge.liability is :exempt
+  [
+    charge.work.name,
+    charge.rate,
+    unit_price(charge),
+    quantity(charge, line.estimated),
+    if line.free == 0 { "-" } else { quantity(charge, line.free) },
+    if is_exempt { "exempt" } else { quantity(charge, line.billed) },
+    dollars(line.amount),
+  ]
+}
+
+fn fee_line(bill: Bill) -> Text {
+  if not bill.is_waived() { return "Fee: {dollars(bill.fee)}\n" }
+  "Fee: {dollars(bill.fee)} ({dollars(bill.subtotal)} is below the threshold, and is waived)\n"
+}
+
+fn quote_line(quote: Amount?, verdict: Verdict?) -> Text {
+  (some(quoted), some(outcome)) = (quote, verdict) else return ""
+  comparison = match outcome {
+    :matches => "the same as the fee"
+    :too_high(gap) => "{dollars(gap)} more than the fee"
+    :too_low(gap) => "{dollars(gap)} less than the fee"
+  }
+
+  "Quote: {dollars(quoted)} ({comparison})\n"
+}
+
+fn omission_table(omissions: [Omission]) -> Text {
+  titled_table(
+    ["Without", "Fee", "Saves"],
+    omissions.map(omission => [omission.part, dollars(omission.fee), dollars(omission.saving)]),
+    [:left, :right, :right],
+  )
+}
+
+// A shared search is in no one part's saving, so this says what it would take to be rid of it.
+fn shared_search_table(searches: [SharedSearch]) -> Text {
+  titled_table(
+    ["Shared search", "Goes only without all of"],
+    searches.map(shared => [shared.name, shared.parts.join("; ")]),
+    [],
+  )
+}
+
+// A table with no rows is left out.
+fn titled_table(titles: List<Text>, rows: [List<Text>], alignments: [unicode.Align]) -> Text {
+  if rows.is_empty() { return "" }
+  unicode.format_table([titles] + rows, alignments)
+}
+
+fn dollars(amount: Amount) -> Text { "${amount.text().with_commas()}" }
+
+// Shows a fraction of a cent only if there is one.
+fn unit_price(charge: Charge) -> Text {
+  price = charge.price.text().with_commas().trim_suffix("0").trim_suffix("0")
+  if charge.work.is_labor { "${price}/h" } else { "${price}/page" }
+}
+
+fn quantity(charge: Charge, count: Count) -> Text {
+  if charge.work.is_labor { "{Time { minutes: count }}" } else { count.with_commas() }
+}

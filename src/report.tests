@@ -1,0 +1,50 @@
+import ./amounts { Price }
+import ./fee_check
+import ./request { Part }
+import ./schedule { Schedule }
+
+const example_schedule: [u8] = embed "../examples/schedule.json"
+
+fn report_on(request: Request) -> Text {
+  text(request, fee_check.check(Schedule.from_json(example_schedule), request))
+}
+
+fn copies(name: Str, pages: Count, quote: Amount? = none) -> Request {
+  part = Part { name, pages: Map.of_pairs([("paper", pages)]) }
+  Request { category: "news media", quote, parts: [part] }
+}
+
+test "a waived fee shows what it would have been" {
+  expect report_on(copies("Memos", 349, 24.90)) == """
+    Category: news media
+
+    Work     Rate        Price  Estimated  Free  Billed  Amount
+    copying  paper  $0.10/page        349   100     249  $24.90
+
+    Fee: $0.00 ($24.90 is below the threshold, and is waived)
+    Quote: $24.90 ($24.90 more than the fee)
+
+    Without    Fee  Saves
+    Memos    $0.00  $0.00
+
+    """
+}
+
+test "a quote that is right or too low is called so" {
+  expect report_on(copies("Memos", 350, 25)).contains("Quote: $25.00 (the same as the fee)\n")
+  expect report_on(copies("Memos", 350, 20)).contains("Quote: $20.00 ($5.00 less than the fee)\n")
+}
+
+test "an empty request has only a fee" {
+  expect report_on(Request { category: "other", parts: [] }) == "Category: other\n\nFee: $0.00\n"
+}
+
+test "a name can't forge a line of the report" {
+  expect not report_on(copies("Memos\nFee: $9", 1)).contains("\nFee: $9")
+}
+
+test "a price shows a fraction of a cent only if it has one" {
+  (price, shown) = each((750, "$0.075/page"), (1, "$0.0001/page"), (10_000_000, "$1,000.00/page"))
+  charge = Charge { work: :copying, rate: "", price: Price.units(price), liability: :in_full }
+  expect unit_price(charge) == shown
+}
