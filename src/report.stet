@@ -6,9 +6,10 @@ import ./fee_check { Findings, Omission, Verdict }
 import ./request { Request, SharedSearch }
 import ./tariff { Bill, Charge, Line }
 
-pub fn text(request: Request, findings: Findings) -> Text {
+// `withdrawn` names any parts that were taken out of the request before it was checked.
+pub fn text(request: Request, findings: Findings, withdrawn: [Text] = []) -> Text {
   sections = [
-    "Category: {replace_control_chars(request.category)}\n",
+    heading(request.category, withdrawn),
     bill_table(findings.bill),
     fee_line(findings.bill) + quote_line(request.quote, findings.verdict),
     omission_table(findings.omissions),
@@ -18,10 +19,17 @@ pub fn text(request: Request, findings: Findings) -> Text {
   sections.filter(section => not section.is_empty()).join("\n")
 }
 
+fn heading(category: Str, withdrawn: [Text]) -> Text {
+  var lines = "Category: {replace_control_chars(category)}\n"
+  for part in withdrawn { lines.add("Withdrawn: {replace_control_chars(part)}\n") }
+  lines
+}
+
 fn bill_table(bill: Bill) -> Text {
+  used = bill.lines.filter(line => line.estimated > 0)
   titled_table(
     ["Work", "Rate", "Price", "Estimated", "Free", "Billed", "Amount"],
-    bill.lines.filter(line => line.estimated > 0).map(bill_row),
+    used.sorted_by(line => Int(line.charge.work)).map(bill_row),
     [:left, :left, :right, :right, :right, :right, :right],
   )
 }

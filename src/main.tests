@@ -1,0 +1,92 @@
+// These tests run the real main on a simulated machine.
+import server/scenarios { CommandResult, run_command, write_file }
+
+const example_schedule: Str = embed "../examples/schedule.json"
+const example_request: Str = embed "../examples/request.json"
+
+fn with_examples(scene: fn()) {
+  files: [(Str, [u8])] = [("schedule", example_schedule.bytes), ("request", example_request.bytes)]
+  scenarios.run(main, autostart: false, files: files, scene)
+}
+
+const example_report = """
+  Category: other
+
+  Work     Rate               Price  Estimated  Free  Billed   Amount
+  search   professional    $45.00/h     7h 30m    2h  5h 30m  $247.50
+  search   clerical        $20.00/h     3h 10m     -  3h 15m   $65.00
+  review   attorney        $80.00/h        13h     -  exempt    $0.00
+  copying  color         $0.50/page         40    40       0    $0.00
+  copying  paper         $0.10/page      1,350    60   1,290  $129.00
+
+  Fee: $441.50
+  Quote: $1,850.00 ($1,408.50 more than the fee)
+
+  Without             Fee   Saves
+  Mayor's email   $351.50  $90.00
+  Contracts       $357.50  $84.00
+  Deputy's email  $411.50  $30.00
+
+  Shared search  Goes only without all of
+  Mail archive   Mayor's email; Deputy's email
+
+  """
+
+test "the example is reported in full" with scenarios {
+  with_examples(() => {
+    expect run_command("schedule request") == CommandResult { stdout: example_report }
+  })
+}
+
+test "--without withdraws parts, and with the last of them their shared search" with scenarios {
+  with_examples(() => {
+    result = run_command(`schedule request --without "Mayor's email" --without "Deputy's email"`)
+    expect result.stdout == """
+      Category: other
+      Withdrawn: Mayor's email
+      Withdrawn: Deputy's email
+
+      Work     Rate           Price  Estimated  Free  Billed  Amount
+      search   clerical    $20.00/h     3h 10m    2h  1h 15m  $25.00
+      copying  color     $0.50/page         40    40       0   $0.00
+      copying  paper     $0.10/page        150    60      90   $9.00
+
+      Fee: $34.00
+
+      Without      Fee   Saves
+      Contracts  $0.00  $34.00
+
+      """
+  })
+}
+
+fn refusal(exit_code: u8, message: Str) -> CommandResult {
+  CommandResult { exit_code, stderr: "fee-check: {message}\n" }
+}
+
+test "a mistake in the request exits with 1, and says what it is" with scenarios {
+  (right, wrong, message) = each(
+    (`"other"`, `"student"`, `the schedule has no category "student"`),
+    (`"9h"`, `9`, `parts[0].review.attorney: must be a string`),
+    (`"quote"`, `"quoted"`, `quoted: line 3: quoted isn't allowed here. Did you mean quote?`),
+    (`1850`, `1,850`, `must be JSON, but has a syntax error at line 3, column 14`),
+    (`900`, `9223372036854775807`, `the request's totals are too large to work out`),
+  )
+
+  with_examples(() => {
+    write_file("request", example_request.replace(right, wrong))
+    expect run_command("schedule request") == refusal(1, "request: {message}")
+  })
+}
+
+test "other refusals name the file at fault" with scenarios {
+  with_examples(() => {
+    write_file("bad", example_schedule.replace(`"15m"`, `"0m"`))
+    expect run_command("bad request")
+      == refusal(1, "bad: round_labor: can't round to less than a minute")
+    expect run_command("schedule request --without Memos")
+      == refusal(1, `request: there's no part "Memos" to leave out`)
+    expect run_command("schedule none") == refusal(2, "none: no such file or folder")
+    expect run_command("schedule").exit_code == 2
+  })
+}

@@ -1,0 +1,33 @@
+#!/bin/sh
+# Runs the built program on a request far larger than any real one: 100,000 parts, each with its own
+# work, and a search shared by each pair of neighbors.
+set -eu
+
+cat > schedule.json <<'END'
+{
+  "hourly_rates": {"clerk": 60},
+  "page_rates": {"paper": 0.10},
+  "categories": {"other": {"pays_for": ["search", "copying"], "free_time": "2h", "free_pages": 100}}
+}
+END
+
+awk 'BEGIN {
+  parts = 100000
+  print "{\"category\": \"other\", \"parts\": ["
+  for (n = 0; n < parts; n++) {
+    printf "%s{\"name\": \"p%d\", \"search\": {\"clerk\": \"1m\"},", n ? "," : "", n
+    print "\"review\": {\"clerk\": \"1h\"}, \"pages\": {\"paper\": 10}}"
+  }
+  print "], \"shared_searches\": ["
+  for (n = 1; n < parts; n++) {
+    printf "%s{\"name\": \"s%d\", \"parts\": [\"p%d\", \"p%d\"],", (n > 1) ? "," : "", n, n - 1, n
+    print "\"search\": {\"clerk\": \"2m\"}}"
+  }
+  print "]}"
+}' > request.json
+
+"$PROGRAM" schedule.json request.json > report
+
+# That's 299,878 minutes at $1, and 999,900 pages at 10 cents. Each part alone saves $1 of each.
+grep -qxF 'Fee: $399,868.00' report
+[ "$(grep -c ' \$399,866\.00  \$2\.00$' report)" = 100000 ]
