@@ -1,6 +1,7 @@
 // Turns a request's total minutes and pages into a bill. It only ever sees totals, so it can't give
 // an allowance twice or round a part by itself.
 import ./amounts { Amount, Count, Price, TooLarge, Usd }
+import ./rules
 
 // Labor is counted in minutes and priced by the hour. Copying is counted and priced by the page.
 pub table Work | is_labor: Bool {
@@ -49,9 +50,35 @@ pub fn Bill.is_waived(self) -> Bool { @fee < @subtotal }
 pub fn Tariff.bill(self, workload: [Count]) -> Bill {
   require workload.size == @charges.size
 
+  claim if succeeds {
+    result.subtotal.units == rules.subtotal(self, workload)
+      and result.fee.units == rules.fee(self, workload)
+      and result.lines.size == @charges.size
+      and every at, line in result.lines { rules.is_right_line(self, workload, at, line) }
+  }
+
+  // The requester gets all of each allowance that they can use, and no more.
+  claim if succeeds {
+    rules.given_free(result.lines, :after_free_time)
+        == min(@free_minutes, rules.demand(self, workload, :after_free_time, workload.size))
+      and rules.given_free(result.lines, :after_free_pages)
+        == min(@free_pages, rules.demand(self, workload, :after_free_pages, workload.size))
+  }
+
   var lines = List<Line>(), subtotal: Amount = 0
   var minutes_left: Count = @free_minutes, pages_left: Count = @free_pages
   for at, charge in @charges {
+    invariant lines.size == at
+      and every done, line in lines { rules.is_right_line(self, workload, done, line) }
+    invariant subtotal.units
+      == range_list(0, at).sum(done => rules.line_amount(self, workload, done))
+    invariant minutes_left
+      == max(0, @free_minutes - rules.demand(self, workload, :after_free_time, at))
+    invariant pages_left
+      == max(0, @free_pages - rules.demand(self, workload, :after_free_pages, at))
+    invariant rules.given_free(lines, :after_free_time) == @free_minutes - minutes_left
+    invariant rules.given_free(lines, :after_free_pages) == @free_pages - pages_left
+
     estimated = workload[at]
     free = match charge.liability {
       :exempt | :in_full => 0
@@ -77,6 +104,9 @@ fn spend(edit allowance: Count, wanted: Count) -> Count {
 }
 
 fn Rounding.round(self, minutes: Count) -> Count {
+  claim if succeeds { result == rules.rounded(self, minutes) }
+  claim fails == (rules.rounded(self, minutes) > Int.max_value())
+
   over = minutes % @step_minutes
   short = @step_minutes - over
   goes_up = match @direction {
@@ -91,6 +121,8 @@ fn Rounding.round(self, minutes: Count) -> Count {
 
 // Rounds to the nearest cent, and half a cent up.
 fn Charge.cost(self, billed: Count) -> Amount {
+  claim if succeeds { result.units == rules.cost(self, billed) }
+
   price_units_per_cent = 100
   priced_per = if @work.is_labor { 60 } else { 1 }
   cents = billed.mul_div(@price.units, priced_per * price_units_per_cent, :half_up)
