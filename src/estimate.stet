@@ -1,5 +1,6 @@
 // Prices a request whole, and then with each of its parts omitted.
 import ./amounts { Amount, Count, TooLarge }
+import ./rules
 import ./tariff { Bill, Tariff }
 
 // A piece of work, which is done once for all the parts that need it. `charge` is a position in the
@@ -11,10 +12,29 @@ pub data Estimate { bill: Bill, fees_without: List<Amount> }
 pub fn price(tariff: Tariff, tasks: [Task], part_count: Size) -> Estimate {
   require every task in tasks { task.fits(tariff.charges.size, part_count) }
 
+  claim if succeeds {
+    result.bill.fee.units == rules.fee_without(tariff, tasks, [])
+      and result.fees_without.size == part_count
+      and every part, fee in result.fees_without {
+        fee.units == rules.fee_without(tariff, tasks, [part])
+      }
+  }
+
   tally = Tally.of(tasks, tariff.charges.size, part_count)
+  prove tally.whole == rules.workload_of(tariff, tasks, [])
   bill = tariff.bill(tally.whole)
   var fees_without = List<Amount>()
-  for part in 0..part_count { fees_without.push(tariff.bill(tally.without(part)).fee) }
+  for part in 0..part_count {
+    invariant fees_without.size == part
+    invariant every done, fee in fees_without {
+      fee.units == rules.fee_without(tariff, tasks, [done])
+    }
+
+    workload = tally.without(part)
+    prove workload == rules.workload_of(tariff, tasks, [part])
+    fees_without.push(tariff.bill(workload).fee)
+  }
+
   Estimate { bill, fees_without }
 }
 
@@ -33,10 +53,35 @@ fn Task.sole_part(self) -> Size? {
 // is a subtraction, and doesn't take another pass over the tasks.
 type Tally { whole: List<Count>, own: List<List<Count>> }
 
+spec fn is_tally_of(
+  whole: [Count],
+  own: [List<Count>],
+  tasks: [Task],
+  charge_count: Int,
+  part_count: Int,
+) -> Bool {
+  whole.size == charge_count
+    and own.size == part_count
+    and (every charge, units in whole { units == rules.needed_units(tasks, [], charge) })
+    and every part, row in own {
+      row.size == charge_count and every charge, units in row {
+        whole[charge] - units == rules.needed_units(tasks, [part], charge)
+      }
+    }
+}
+
 fn Tally.of(tasks: [Task], charge_count: Size, part_count: Size) -> Tally {
+  require every task in tasks { task.fits(charge_count, part_count) }
+
+  claim if succeeds {
+    is_tally_of(result.whole, result.own, tasks, charge_count, part_count)
+  }
+
   var whole = List<Count>.filled(charge_count, 0)
   var own = List.filled(part_count, whole)
-  for task in tasks {
+  for at, task in tasks {
+    invariant is_tally_of(whole, own, tasks[..at], charge_count, part_count)
+
     whole[task.charge] = whole[task.charge].checked_add(task.units) else fail TooLarge {}
     if task.sole_part() is some(part) { own[part][task.charge] += task.units }
   }

@@ -1,5 +1,6 @@
 // What a fee is, stated for the prover and in exact arithmetic. The code claims to agree with this,
 // so nothing here may call the code. Money is in cents.
+import ./estimate { Task }
 import ./tariff { Charge, Liability, Line, Rounding, Tariff }
 
 // How much of the first `count` charges' work has this liability.
@@ -81,4 +82,23 @@ pub spec fn is_right_line(tariff: Tariff, workload: [Int], at: Int, line: Line) 
 
 pub spec fn given_free(lines: [Line], liability: Liability) -> Int {
   lines.sum(line => if line.charge.liability == liability { line.free } else { 0 })
+}
+
+// A task is needed for as long as any of its parts remains.
+pub spec fn is_needed(task: Task, omitted: [Int]) -> Bool {
+  any part in task.parts { not omitted.has(part) }
+}
+
+// Each task that's needed counts once, however many parts need it.
+pub spec fn needed_units(tasks: [Task], omitted: [Int], charge: Int) -> Int {
+  tasks.sum(task => if task.charge == charge and is_needed(task, omitted) { task.units } else { 0 })
+}
+
+pub spec fn workload_of(tariff: Tariff, tasks: [Task], omitted: [Int]) -> [Int] {
+  range_list(0, tariff.charges.size).map(charge => needed_units(tasks, omitted, charge))
+}
+
+// The fee for a request when these parts are omitted.
+pub spec fn fee_without(tariff: Tariff, tasks: [Task], omitted: [Int]) -> Int {
+  fee(tariff, workload_of(tariff, tasks, omitted))
 }
