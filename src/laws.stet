@@ -1,0 +1,122 @@
+// The harms that a fee must never do, proved of the rules that the code follows. Nothing here runs.
+import ./amounts { Count }
+import ./estimate { Task }
+import ./rules {
+  billed_units, cost, demand, fee, fee_without, line_amount, needed_units, rounded, workload_of,
+}
+import ./tariff { Charge, Liability, Rounding, Tariff }
+
+// Two requests that differ only in exempt work cost the same, whichever parts are omitted.
+pub proof fn exempt_work_is_ignored(tariff: Tariff, tasks: [Task], others: [Task], omitted: [Int]) {
+  require owed_tasks(tariff, tasks) == owed_tasks(tariff, others)
+
+  claim fee_without(tariff, tasks, omitted) == fee_without(tariff, others, omitted)
+
+  spec ours = workload_of(tariff, tasks, omitted)
+  spec theirs = workload_of(tariff, others, omitted)
+  prove every at in 0..ours.size { is_exempt(tariff, at) or ours[at] == theirs[at] } by {
+    owed_tasks_are_enough(tariff, tasks, omitted, at)
+    owed_tasks_are_enough(tariff, others, omitted, at)
+  }
+
+  less_work_never_costs_more(tariff, ours, theirs)
+  less_work_never_costs_more(tariff, theirs, ours)
+}
+
+// Narrowing a request never raises its fee, whatever the rounding, the allowances and the
+// threshold.
+pub proof fn omitting_never_costs_more(
+  tariff: Tariff,
+  tasks: [Task],
+  some_parts: [Int],
+  more_parts: [Int],
+) {
+  require every part in some_parts { more_parts.has(part) }
+
+  claim fee_without(tariff, tasks, more_parts) <= fee_without(tariff, tasks, some_parts)
+
+  prove every at in 0..tariff.charges.size {
+    0 <= needed_units(tasks, more_parts, at) <= needed_units(tasks, some_parts, at)
+  }
+
+  less_work_never_costs_more(
+    tariff,
+    workload_of(tariff, tasks, more_parts),
+    workload_of(tariff, tasks, some_parts),
+  )
+}
+
+// Work costs the same however many parts share it, as long as one of them remains.
+pub proof fn sharing_costs_nothing(
+  tariff: Tariff,
+  tasks: [Task],
+  alone: Task,
+  shared: Task,
+  omitted: [Int],
+  kept: Size,
+) {
+  require alone.charge == shared.charge and alone.units == shared.units
+  require alone.parts == [kept] and shared.parts.has(kept) and not omitted.has(kept)
+
+  claim fee_without(tariff, tasks + [shared], omitted)
+    == fee_without(tariff, tasks + [alone], omitted)
+
+  prove workload_of(tariff, tasks + [shared], omitted)
+    == workload_of(tariff, tasks + [alone], omitted)
+}
+
+// Once none of its parts remains, it's as if the work had never been listed.
+pub proof fn abandoned_work_is_ignored(tariff: Tariff, tasks: [Task], task: Task, omitted: [Int]) {
+  require every part in task.parts { omitted.has(part) }
+
+  claim fee_without(tariff, tasks + [task], omitted) == fee_without(tariff, tasks, omitted)
+
+  prove workload_of(tariff, tasks + [task], omitted) == workload_of(tariff, tasks, omitted)
+}
+
+// Rounding never invents labor where there's none, nor moves it by a whole step.
+pub proof fn rounding_is_slight(rounding: Rounding, minutes: Count) {
+  claim rounded(rounding, 0) == 0
+  claim (rounded(rounding, minutes) - minutes).abs() < rounding.step_minutes
+}
+
+spec fn is_exempt(tariff: Tariff, at: Int) -> Bool {
+  tariff.charges.get(at) is some(charge) and charge.liability is :exempt
+}
+
+spec fn owed_tasks(tariff: Tariff, tasks: [Task]) -> [Task] {
+  tasks.filter(task => not is_exempt(tariff, task.charge))
+}
+
+proof fn owed_tasks_are_enough(tariff: Tariff, tasks: [Task], omitted: [Int], at: Int) {
+  claim is_exempt(tariff, at)
+    or needed_units(tasks, omitted, at) == needed_units(owed_tasks(tariff, tasks), omitted, at)
+}
+
+spec fn owes_no_more(tariff: Tariff, less: [Int], more: [Int]) -> Bool {
+  less.size == more.size == tariff.charges.size
+    and every at in 0..less.size { is_exempt(tariff, at) or 0 <= less[at] <= more[at] }
+}
+
+proof fn less_work_never_costs_more(tariff: Tariff, less: [Int], more: [Int]) {
+  require owes_no_more(tariff, less, more)
+
+  claim fee(tariff, less) <= fee(tariff, more)
+
+  prove every at in 0..less.size {
+    0 <= line_amount(tariff, less, at) <= line_amount(tariff, more, at)
+  } by {
+    no_line_costs_more(tariff, less, more, at)
+  }
+}
+
+proof fn no_line_costs_more(tariff: Tariff, less: [Int], more: [Int], at: Int) {
+  require owes_no_more(tariff, less, more), 0 <= at < less.size
+
+  claim 0 <= line_amount(tariff, less, at) <= line_amount(tariff, more, at)
+
+  spec liability = tariff.charges[at].liability
+  prove liability is :exempt
+    or demand(tariff, less, liability, at) <= demand(tariff, more, liability, at)
+  prove 0 <= billed_units(tariff, less, at) <= billed_units(tariff, more, at)
+}
