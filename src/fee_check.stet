@@ -1,10 +1,11 @@
 // The library's entry point. `check` recomputes an agency's fee for a records request, compares it
 // with the agency's quote, and prices the request with each part omitted.
 import ./amounts { Amount }
-import ./estimate
+import ./estimate { Task }
 import ./request { Mistake, Request }
+import ./rules
 import ./schedule { Schedule }
-import ./tariff { Bill }
+import ./tariff { Bill, Tariff }
 
 pub data Findings {
   bill: Bill,
@@ -23,7 +24,38 @@ pub data Omission { part: Text, fee: Amount, saving: Amount }
 pub fn check(schedule: Schedule, request: Request) -> Findings {
   tariff =
     schedule.tariff_for(request.category) else fail Mistake.unknown_category(request.category)
-  priced = estimate.price(tariff, request.tasks(tariff.charges), request.parts.size)
+  findings_for(request, tariff, request.tasks(tariff.charges))
+}
+
+fn findings_for(request: Request, tariff: Tariff, tasks: [Task]) -> Findings {
+  claim if succeeds {
+    result.bill.fee.units == rules.fee_without(tariff, tasks, [])
+  }
+
+  claim if succeeds {
+    is_right_verdict(result.verdict, request.quote, result.bill.fee)
+  }
+
+  // Every part is listed, under its own name and with the fee that's left without it.
+  claim if succeeds {
+    result.omissions.size == request.parts.size and every at, part in request.parts {
+      any omission in result.omissions {
+        omission.part == part.name and omission.fee.units == rules.fee_without(tariff, tasks, [at])
+      }
+    }
+  }
+
+  claim if succeeds {
+    every omission in result.omissions { omission.fee + omission.saving == result.bill.fee }
+  }
+
+  claim if succeeds {
+    every at in 1..result.omissions.size {
+      result.omissions[at - 1].saving >= result.omissions[at].saving
+    }
+  }
+
+  priced = estimate.price(tariff, tasks, request.parts.size)
   fee = priced.bill.fee
 
   var omissions = List<Omission>()
@@ -37,6 +69,16 @@ pub fn check(schedule: Schedule, request: Request) -> Findings {
     bill: priced.bill,
     verdict: request.quote.map(quote => compare(quote, fee)),
     omissions,
+  }
+}
+
+spec fn is_right_verdict(verdict: Verdict?, quote: Amount?, fee: Amount) -> Bool {
+  quoted = quote else return verdict is none
+  outcome = verdict else return false
+  match outcome {
+    :matches => quoted == fee
+    :too_high(gap) => gap > 0 and quoted == fee + gap
+    :too_low(gap) => gap > 0 and quoted + gap == fee
   }
 }
 

@@ -34,6 +34,16 @@ pub fn Schedule.from_json(source: [u8]) -> Schedule { json.decode_strict<Schedul
 
 // Returns none if the schedule has no such category.
 pub fn Schedule.tariff_for(self, category_name: Str) -> Tariff? {
+  claim (result is not none) == @categories.has(category_name)
+  claim if result is some(tariff) and @categories.get(category_name) is some(chosen) {
+    tariff.free_minutes == chosen.free_time.minutes
+      and tariff.free_pages == chosen.free_pages
+      and tariff.waive_below == @waive_below
+      and every charge in tariff.charges {
+        (charge.liability is :exempt) == not chosen.pays_for.has(charge.work)
+      }
+  }
+
   category = try @categories.get(category_name)
   var charges = List<Charge>()
   for work in Work.all {
