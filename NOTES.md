@@ -21,3 +21,16 @@ SPEC.md is silent on these. Each has the answer that the program gives today.
 5. The price shown without a part is what the request would cost if I'd never asked for that part.
 6. Dropping a part never raises my fee.
 7. The gap that I'm shown is exactly the difference between the quote and the recomputed fee.
+
+## Other rules
+- Each line of the bill, which is one kind of work at one rate, is rounded to the nearest cent, and
+  half a cent up. The threshold is tested on the sum of those lines.
+- Rounding labor to the `nearest` step takes half a step up.
+- Between equal rates, an allowance goes to search before review, and then by the rate's name.
+- Parts that save the same are listed in the request's order.
+- A narrowed request (`--without`) isn't compared with the quote, which was for the whole request.
+- Names have to match exactly, in case and spacing.
+- These are refused: an unknown field, category, rate or part; two parts, or two shared searches, of
+  one name; a shared search with no parts; a negative number; a time that isn't whole minutes, such
+  as `1.33h`; and totals that don't fit in 64 bits. Exempt work has to be valid too.
+- A shared search that names a part twice counts it once.
