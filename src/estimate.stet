@@ -26,9 +26,6 @@ pub fn price(tariff: Tariff, tasks: [Task], part_count: Size) -> Estimate {
   var fees_without = List<Amount>()
   for part in 0..part_count {
     invariant fees_without.size == part
-    invariant every done, fee in fees_without {
-      fee.units == rules.fee_without(tariff, tasks, [done])
-    }
 
     workload = tally.without(part)
     prove workload == rules.workload_of(tariff, tasks, [part])

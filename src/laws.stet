@@ -15,6 +15,7 @@ pub proof fn exempt_work_is_ignored(tariff: Tariff, tasks: [Task], others: [Task
   spec ours = workload_of(tariff, tasks, omitted)
   spec theirs = workload_of(tariff, others, omitted)
   prove every at in 0..ours.size { is_exempt(tariff, at) or ours[at] == theirs[at] } by {
+    // Both workloads come from the same owed tasks.
     owed_tasks_are_enough(tariff, tasks, omitted, at)
     owed_tasks_are_enough(tariff, others, omitted, at)
   }
@@ -34,10 +35,6 @@ pub proof fn omitting_never_costs_more(
   require every part in some_parts { more_parts.has(part) }
 
   claim fee_without(tariff, tasks, more_parts) <= fee_without(tariff, tasks, some_parts)
-
-  prove every at in 0..tariff.charges.size {
-    0 <= needed_units(tasks, more_parts, at) <= needed_units(tasks, some_parts, at)
-  }
 
   less_work_never_costs_more(
     tariff,
@@ -60,9 +57,6 @@ pub proof fn sharing_costs_nothing(
 
   claim fee_without(tariff, tasks + [shared], omitted)
     == fee_without(tariff, tasks + [alone], omitted)
-
-  prove workload_of(tariff, tasks + [shared], omitted)
-    == workload_of(tariff, tasks + [alone], omitted)
 }
 
 // Once none of its parts remains, it's as if the work had never been listed.
@@ -115,8 +109,9 @@ proof fn no_line_costs_more(tariff: Tariff, less: [Int], more: [Int], at: Int) {
 
   claim 0 <= line_amount(tariff, less, at) <= line_amount(tariff, more, at)
 
-  spec liability = tariff.charges[at].liability
-  prove liability is :exempt
-    or demand(tariff, less, liability, at) <= demand(tariff, more, liability, at)
+  // With less work before it, a charge finds at least as much of its allowance left.
+  prove tariff.charges[at].liability is :exempt
+    or rules.demand(tariff, less, tariff.charges[at].liability, at)
+      <= rules.demand(tariff, more, tariff.charges[at].liability, at)
   prove 0 <= billed_units(tariff, less, at) <= billed_units(tariff, more, at)
 }
