@@ -2,9 +2,9 @@
 import ./amounts { Count }
 import ./estimate { Task }
 import ./rules {
-  billed_units, cost, demand, fee, fee_without, line_amount, needed_units, rounded, workload_of,
+  billed_units, demand, fee, fee_without, line_amount, needed_units, rounded, workload_of,
 }
-import ./tariff { Charge, Liability, Rounding, Tariff }
+import ./tariff { Rounding, Tariff }
 
 // Two requests that differ only in exempt work cost the same, whichever parts are omitted.
 pub proof fn exempt_work_is_ignored(tariff: Tariff, tasks: [Task], others: [Task], omitted: [Int]) {
@@ -111,7 +111,7 @@ proof fn no_line_costs_more(tariff: Tariff, less: [Int], more: [Int], at: Int) {
 
   // With less work before it, a charge finds at least as much of its allowance left.
   prove tariff.charges[at].liability is :exempt
-    or rules.demand(tariff, less, tariff.charges[at].liability, at)
-      <= rules.demand(tariff, more, tariff.charges[at].liability, at)
+    or demand(tariff, less, tariff.charges[at].liability, at)
+      <= demand(tariff, more, tariff.charges[at].liability, at)
   prove 0 <= billed_units(tariff, less, at) <= billed_units(tariff, more, at)
 }
