@@ -33,4 +33,6 @@ SPEC.md is silent on these. Each has the answer that the program gives today.
 - These are refused: an unknown field, category, rate or part; two parts, or two shared searches, of
   one name; a shared search with no parts; a negative number; a time that isn't whole minutes, such
   as `1.33h`; and totals that don't fit in 64 bits. Exempt work has to be valid too.
+- A mistake is refused even if it's in a part that's withdrawn. But only the totals of the parts that
+  remain have to fit in 64 bits.
 - A shared search that names a part twice counts it once.

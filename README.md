@@ -92,7 +92,7 @@ pub fn biggest_saving(schedule_json: Str, request_json: Str) -> Text? {
 }
 ```
 
-`Request.without` withdraws parts, and `report.text` writes the report above.
+`fee_check.narrow` withdraws parts, and `report.text` writes the report above.
 
 ## What's proved and what's tested
 

@@ -22,9 +22,19 @@ pub data Omission { part: Text, fee: Amount, saving: Amount }
 
 // Fails with a Mistake, or with TooLarge.
 pub fn check(schedule: Schedule, request: Request) -> Findings {
-  tariff =
-    schedule.tariff_for(request.category) else fail Mistake.unknown_category(request.category)
+  tariff = tariff_of(schedule, request)
   findings_for(request, tariff, request.tasks(tariff.charges))
+}
+
+// The request that's left when the named parts are withdrawn. Fails with NoSuchPart, or with a
+// Mistake anywhere in the whole request, since `check` won't see those in what was withdrawn.
+pub fn narrow(schedule: Schedule, request: Request, names: [Text]) -> Request {
+  _ = request.tasks(tariff_of(schedule, request).charges)
+  request.without(names)
+}
+
+fn tariff_of(schedule: Schedule, request: Request) -> Tariff {
+  schedule.tariff_for(request.category) else fail Mistake.unknown_category(request.category)
 }
 
 fn findings_for(request: Request, tariff: Tariff, tasks: [Task]) -> Findings {

@@ -53,9 +53,12 @@ fn run(options: Options) -> Text {
     fail bad_json(options.request, e)
   }
 
-  request = whole.without(options.without) catch e { fail bad_input(options.request, "{e}") }
-  findings = fee_check.check(schedule, request) catch e { fail bad_input(options.request, "{e}") }
-  report.text(request, findings, options.without)
+  report_on(schedule, whole, options.without) catch e { fail bad_input(options.request, "{e}") }
+}
+
+fn report_on(schedule: Schedule, take whole: Request, withdrawn: [Text]) -> Text {
+  request = if withdrawn.is_empty() { whole } else { fee_check.narrow(schedule, whole, withdrawn) }
+  report.text(request, fee_check.check(schedule, request), withdrawn)
 }
 
 fn main() -> u8 {

@@ -79,6 +79,33 @@ test "a mistake in the request exits with 1, and says what it is" with scenarios
   })
 }
 
+test "withdrawing parts doesn't hide a mistake in them" with scenarios {
+  (right, wrong, message) = each(
+    (`"Contracts"`, `"Mayor's email"`, `two parts are named "Mayor's email"`),
+    (
+      `{"paper": 900}`,
+      `{"vellum": 900}`,
+      `the schedule has no page rate "vellum", which "Mayor's email" uses for copying`,
+    ),
+    (
+      `"professional"`,
+      `"intern"`,
+      `the schedule has no hourly rate "intern", which "Mail archive" uses for search`,
+    ),
+    (
+      `"shared_searches": [`,
+      `"shared_searches": [{"name": "Mail archive", "parts": ["Contracts"], "search": {}},`,
+      `two shared searches are named "Mail archive"`,
+    ),
+  )
+
+  with_examples(() => {
+    write_file("request", example_request.replace(right, wrong))
+    expect run_command(`schedule request --without "Mayor's email" --without "Deputy's email"`)
+      == refusal(1, "request: {message}")
+  })
+}
+
 test "other refusals name the file at fault" with scenarios {
   with_examples(() => {
     write_file("bad", example_schedule.replace(`"15m"`, `"0m"`))

@@ -157,7 +157,8 @@ test "the fee and each omission match the model" (terms: Terms, jobs: List<Job>)
 }
 
 test "a narrowed request matches the model" (terms: Terms, jobs: List<Job>, gone: List<Topic>) {
-  narrowed = request_of(jobs).without(gone.map(topic => Text(topic.name)))
+  narrowed =
+    fee_check.narrow(schedule_of(terms), request_of(jobs), gone.map(topic => Text(topic.name)))
   expect fee_check.check(schedule_of(terms), narrowed).bill.fee
     == model_fee(terms, jobs, Topic.all.filter(topic => not gone.has(topic)))
 }

@@ -59,7 +59,8 @@ pub NoSuchPart is Shown {
 }
 
 // The request that's left when the named parts are withdrawn. If any is, the quote goes too, since
-// it was for the whole request.
+// it was for the whole request. So do any mistakes in those parts, which is why other modules call
+// `fee_check.narrow`.
 pub fn Request.without(self, names: [Text]) -> Request {
   for name in names {
     if not @parts.any(part => part.name == name) { fail NoSuchPart { name } }
