@@ -1,5 +1,6 @@
 // Prices a request whole, and then with each of its parts omitted.
 import ./amounts { Amount, Count, TooLarge }
+import ./laws
 import ./rules
 import ./tariff { Bill, Tariff }
 
@@ -12,12 +13,16 @@ pub data Estimate { bill: Bill, fees_without: List<Amount> }
 pub fn price(tariff: Tariff, tasks: [Task], part_count: Size) -> Estimate {
   require every task in tasks { task.fits(tariff.charges.size, part_count) }
 
+  spec whole = rules.workload_of(tariff, tasks, [])
+
+  claim never panics
+  claim succeeds == rules.fits(tariff, whole)
+  claim if succeeds { rules.is_right_bill(tariff, whole, result.bill) }
+  claim if succeeds { rules.gives_allowances(tariff, whole, result.bill) }
   claim if succeeds {
-    result.bill.fee.units == rules.fee_without(tariff, tasks, [])
-      and result.fees_without.size == part_count
-      and every part, fee in result.fees_without {
-        fee.units == rules.fee_without(tariff, tasks, [part])
-      }
+    result.fees_without.size == part_count and every part, fee in result.fees_without {
+      fee.units == rules.fee_without(tariff, tasks, [part])
+    }
   }
 
   tally = Tally.of(tasks, tariff.charges.size, part_count)
@@ -29,6 +34,7 @@ pub fn price(tariff: Tariff, tasks: [Task], part_count: Size) -> Estimate {
 
     workload = tally.without(part)
     prove workload == rules.workload_of(tariff, tasks, [part])
+    proof laws.omitting_never_overflows(tariff, tasks, [part])
     fees_without.push(tariff.bill(workload).fee)
   }
 
@@ -69,6 +75,9 @@ spec fn is_tally_of(
 
 fn Tally.of(tasks: [Task], charge_count: Size, part_count: Size) -> Tally {
   require every task in tasks { task.fits(charge_count, part_count) }
+
+  claim succeeds
+    == every charge in 0..charge_count { rules.needed_units(tasks, [], charge) <= Int.max_value() }
 
   claim if succeeds {
     is_tally_of(result.whole, result.own, tasks, charge_count, part_count)

@@ -2,7 +2,8 @@
 import ./amounts { Count }
 import ./estimate { Task }
 import ./rules {
-  billed_units, demand, fee, fee_without, line_amount, needed_units, rounded, workload_of,
+  billed_units, demand, fee, fee_without, fits, line_amount, needed_units, rounded, subtotal,
+  workload_of,
 }
 import ./tariff { Rounding, Tariff }
 
@@ -41,6 +42,15 @@ pub proof fn omitting_never_costs_more(
     workload_of(tariff, tasks, more_parts),
     workload_of(tariff, tasks, some_parts),
   )
+}
+
+// A request that can be priced whole can be priced without any of its parts.
+pub proof fn omitting_never_overflows(tariff: Tariff, tasks: [Task], omitted: [Int]) {
+  require fits(tariff, workload_of(tariff, tasks, []))
+
+  claim fits(tariff, workload_of(tariff, tasks, omitted))
+
+  less_work_fits(tariff, workload_of(tariff, tasks, omitted), workload_of(tariff, tasks, []))
 }
 
 // Work costs the same however many parts share it, as long as one of them remains.
@@ -95,6 +105,7 @@ spec fn owes_no_more(tariff: Tariff, less: [Int], more: [Int]) -> Bool {
 proof fn less_work_never_costs_more(tariff: Tariff, less: [Int], more: [Int]) {
   require owes_no_more(tariff, less, more)
 
+  claim subtotal(tariff, less) <= subtotal(tariff, more)
   claim fee(tariff, less) <= fee(tariff, more)
 
   prove every at in 0..less.size {
@@ -104,9 +115,24 @@ proof fn less_work_never_costs_more(tariff: Tariff, less: [Int], more: [Int]) {
   }
 }
 
+proof fn less_work_fits(tariff: Tariff, less: [Int], more: [Int]) {
+  require less.size == more.size == tariff.charges.size, fits(tariff, more)
+  require every at, units in less { 0 <= units <= more[at] }
+
+  claim fits(tariff, less)
+
+  less_work_never_costs_more(tariff, less, more)
+  prove every at in 0..less.size {
+    billed_units(tariff, less, at) <= billed_units(tariff, more, at)
+  } by {
+    no_line_costs_more(tariff, less, more, at)
+  }
+}
+
 proof fn no_line_costs_more(tariff: Tariff, less: [Int], more: [Int], at: Int) {
   require owes_no_more(tariff, less, more), 0 <= at < less.size
 
+  claim billed_units(tariff, less, at) <= billed_units(tariff, more, at)
   claim 0 <= line_amount(tariff, less, at) <= line_amount(tariff, more, at)
 
   // With less work before it, a charge finds at least as much of its allowance left.

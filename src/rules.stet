@@ -1,7 +1,7 @@
 // What a fee is, stated for the prover and in exact arithmetic. The code claims to agree with this,
 // so nothing here may call the code. Money is in cents.
 import ./estimate { Task }
-import ./tariff { Charge, Liability, Line, Rounding, Tariff }
+import ./tariff { Bill, Charge, Liability, Line, Rounding, Tariff }
 
 // How much of the first `count` charges' work has this liability.
 pub spec fn demand(tariff: Tariff, workload: [Int], liability: Liability, count: Int) -> Int {
@@ -82,6 +82,34 @@ pub spec fn is_right_line(tariff: Tariff, workload: [Int], at: Int, line: Line) 
 
 pub spec fn given_free(lines: [Line], liability: Liability) -> Int {
   lines.sum(line => if line.charge.liability == liability { line.free } else { 0 })
+}
+
+pub spec fn is_right_bill(tariff: Tariff, workload: [Int], bill: Bill) -> Bool {
+  require tariff.charges.size == workload.size
+
+  bill.subtotal.units == subtotal(tariff, workload)
+    and bill.fee.units == fee(tariff, workload)
+    and bill.lines.size == tariff.charges.size
+    and every at, line in bill.lines { is_right_line(tariff, workload, at, line) }
+}
+
+// The requester gets all of each allowance that they can use, and no more.
+pub spec fn gives_allowances(tariff: Tariff, workload: [Int], bill: Bill) -> Bool {
+  require tariff.charges.size == workload.size
+
+  given_free(bill.lines, :after_free_time)
+      == min(tariff.free_minutes, demand(tariff, workload, :after_free_time, workload.size))
+    and given_free(bill.lines, :after_free_pages)
+      == min(tariff.free_pages, demand(tariff, workload, :after_free_pages, workload.size))
+}
+
+// Whether every figure on the bill fits in 64 bits.
+pub spec fn fits(tariff: Tariff, workload: [Int]) -> Bool {
+  require tariff.charges.size == workload.size
+
+  subtotal(tariff, workload) <= Int.max_value() and every at, units in workload {
+    units <= Int.max_value() and billed_units(tariff, workload, at) <= Int.max_value()
+  }
 }
 
 // A task is needed for as long as any of its parts remains.

@@ -50,20 +50,10 @@ pub fn Bill.is_waived(self) -> Bool { @fee < @subtotal }
 pub fn Tariff.bill(self, workload: [Count]) -> Bill {
   require workload.size == @charges.size
 
-  claim if succeeds {
-    result.subtotal.units == rules.subtotal(self, workload)
-      and result.fee.units == rules.fee(self, workload)
-      and result.lines.size == @charges.size
-      and every at, line in result.lines { rules.is_right_line(self, workload, at, line) }
-  }
-
-  // The requester gets all of each allowance that they can use, and no more.
-  claim if succeeds {
-    rules.given_free(result.lines, :after_free_time)
-        == min(@free_minutes, rules.demand(self, workload, :after_free_time, workload.size))
-      and rules.given_free(result.lines, :after_free_pages)
-        == min(@free_pages, rules.demand(self, workload, :after_free_pages, workload.size))
-  }
+  claim never panics
+  claim succeeds == rules.fits(self, workload)
+  claim if succeeds { rules.is_right_bill(self, workload, result) }
+  claim if succeeds { rules.gives_allowances(self, workload, result) }
 
   var lines = List<Line>(), subtotal: Amount = 0
   var minutes_left: Count = @free_minutes, pages_left: Count = @free_pages
@@ -122,6 +112,7 @@ fn Rounding.round(self, minutes: Count) -> Count {
 // Rounds to the nearest cent, and half a cent up.
 fn Charge.cost(self, billed: Count) -> Amount {
   claim if succeeds { result.units == rules.cost(self, billed) }
+  claim fails == (rules.cost(self, billed) > Int.max_value())
 
   price_units_per_cent = 100
   priced_per = if @work.is_labor { 60 } else { 1 }
