@@ -1,6 +1,7 @@
 // An agency's fee schedule, as a data desk enters it.
 import json { Json }
 import ./amounts { Amount, Count, Price, Time }
+import ./entered
 import ./tariff { Charge, Direction, Liability, Rounding, Tariff, Work }
 
 pub data Schedule {
@@ -34,24 +35,16 @@ pub fn Schedule.from_json(source: [u8]) -> Schedule { json.decode_strict<Schedul
 
 // Returns none if the schedule has no such category.
 pub fn Schedule.tariff_for(self, category_name: Str) -> Tariff? {
+  claim never panics
   claim (result is not none) == @categories.has(category_name)
   claim if result is some(tariff) and @categories.get(category_name) is some(chosen) {
-    tariff.free_minutes == chosen.free_time.minutes
-      and tariff.free_pages == chosen.free_pages
-      and tariff.waive_below == @waive_below
-      and every charge in tariff.charges {
-        (charge.liability is :exempt) == not chosen.pays_for.has(charge.work)
-      }
+    entered.is_tariff_for(self, chosen, tariff)
   }
 
   category = try @categories.get(category_name)
-  var charges = List<Charge>()
-  for work in Work.all {
-    rates = if work.is_labor { @hourly_rates } else { @page_rates }
-    for rate, price in rates {
-      charges.push(Charge { work, rate, price, liability: category.liability_for(work) })
-    }
-  }
+  var charges = @charges_for(category, :search)
+    + @charges_for(category, :review)
+    + @charges_for(category, :copying)
 
   // Ties go by name, so that the order in which rates were entered can't change a fee.
   charges.sort_by(charge => (@free_first.rank(charge.price), Int(charge.work), charge.rate[..]))
@@ -62,6 +55,21 @@ pub fn Schedule.tariff_for(self, category_name: Str) -> Tariff? {
     rounding: Rounding { step_minutes: @round_labor.to.minutes, direction: @round_labor.direction },
     waive_below: @waive_below,
   }
+}
+
+fn Schedule.charges_for(self, category: Category, work: Work) -> List<Charge> {
+  claim every charge in result {
+    charge.work == work and entered.is_right_charge(self, category, charge)
+  }
+
+  claim every rate: Text {
+    entered.price_of(self, work, rate) is none or entered.has_charge(result, work, rate)
+  }
+
+  claim entered.has_no_repeats(result)
+
+  rates = if work.is_labor { @hourly_rates } else { @page_rates }
+  rates.map((rate, price) => Charge { work, rate, price, liability: category.liability_for(work) })
 }
 
 fn Category.liability_for(self, work: Work) -> Liability {
