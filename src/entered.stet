@@ -1,6 +1,9 @@
 // What a schedule and a request mean, stated for the prover in the terms that they're entered in.
 // The code claims to agree with this, so nothing here may call the code.
 import ./amounts { Price }
+import ./estimate { Task }
+import ./request { Part, Request, SharedSearch }
+import ./rules
 import ./schedule { Category, Schedule }
 import ./tariff { Charge, Liability, Tariff, Work }
 
@@ -59,4 +62,87 @@ pub spec fn is_tariff_for(schedule: Schedule, category: Category, tariff: Tariff
     })
     and has_no_repeats(charges)
     and every at in 1..charges.size { is_free_before(schedule, charges[at - 1], charges[at]) }
+}
+
+// A part's own minutes or pages of one kind of work at one rate.
+pub spec fn own_units(part: Part, work: Work, rate: Text) -> Int {
+  match work {
+    :search => part.search.get(rate)?.minutes else 0
+    :review => part.review.get(rate)?.minutes else 0
+    :copying => part.pages.get(rate) else 0
+  }
+}
+
+pub spec fn shared_units(shared: SharedSearch, work: Work, rate: Text) -> Int {
+  if work is :search { shared.search.get(rate)?.minutes else 0 } else { 0 }
+}
+
+pub spec fn remains(shared: SharedSearch, omitted: [Text]) -> Bool {
+  any name in shared.parts { not omitted.has(name) }
+}
+
+// All of one kind of work at one rate, when the named parts are omitted. A shared search counts
+// once, for as long as any of its parts remains.
+pub spec fn total_units(
+  parts: [Part],
+  searches: [SharedSearch],
+  omitted: [Text],
+  work: Work,
+  rate: Text,
+) -> Int {
+  parts.sum(part => if omitted.has(part.name) { 0 } else { own_units(part, work, rate) })
+    + searches.sum(shared => if remains(shared, omitted) {
+      shared_units(shared, work, rate)
+    } else {
+      0
+    })
+}
+
+pub spec fn is_priced_part(charges: [Charge], part: Part) -> Bool {
+  (every rate, _ in part.search { has_charge(charges, :search, rate) })
+    and (every rate, _ in part.review { has_charge(charges, :review, rate) })
+    and every rate, _ in part.pages { has_charge(charges, :copying, rate) }
+}
+
+pub spec fn has_part(parts: [Part], name: Text) -> Bool {
+  any part in parts { part.name == name }
+}
+
+pub spec fn is_sound_search(charges: [Charge], parts: [Part], shared: SharedSearch) -> Bool {
+  not shared.parts.is_empty()
+    and (every name in shared.parts { has_part(parts, name) })
+    and every rate, _ in shared.search { has_charge(charges, :search, rate) }
+}
+
+// A request with these parts and searches has none of the mistakes that are refused.
+pub spec fn is_sound(charges: [Charge], parts: [Part], searches: [SharedSearch]) -> Bool {
+  parts.all_distinct(part => part.name)
+    and searches.all_distinct(shared => shared.name)
+    and (every part in parts { is_priced_part(charges, part) })
+    and every shared in searches { is_sound_search(charges, parts, shared) }
+}
+
+pub spec fn are_same_parts(request: Request, positions: [Int], names: [Text]) -> Bool {
+  every at, part in request.parts { positions.has(at) == names.has(part.name) }
+}
+
+// Whichever of the request's parts are omitted, the tasks put just the work of `parts` and
+// `searches` under each charge. So none is lost, repeated, or given to the wrong charge or parts.
+pub spec fn lists_the_work(
+  tasks: [Task],
+  charges: [Charge],
+  request: Request,
+  parts: [Part],
+  searches: [SharedSearch],
+) -> Bool {
+  every positions: List<Int> {
+    every names: List<Text> {
+      if are_same_parts(request, positions, names) {
+        every at, charge in charges {
+          rules.needed_units(tasks, positions, at)
+            == total_units(parts, searches, names, charge.work, charge.rate)
+        }
+      }
+    }
+  }
 }

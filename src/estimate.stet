@@ -41,7 +41,7 @@ pub fn price(tariff: Tariff, tasks: [Task], part_count: Size) -> Estimate {
   Estimate { bill, fees_without }
 }
 
-fn Task.fits(self, charge_count: Size, part_count: Size) -> Bool {
+pub fn Task.fits(self, charge_count: Size, part_count: Size) -> Bool {
   @charge < charge_count and not @parts.is_empty() and @parts.all(part => part < part_count)
 }
 

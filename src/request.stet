@@ -1,7 +1,9 @@
 // A records request and the agency's estimate of the work, as a data desk enters them.
 import json { Json }
 import ./amounts { Amount, Count, Time }
+import ./entered
 import ./estimate { Task }
+import ./rules
 import ./tariff { Charge, Work }
 
 pub data Request {
@@ -84,41 +86,143 @@ fn SharedSearch.without(self, names: [Text]) -> SharedSearch? {
 
 // Lists each piece of work once, with the charge that it falls under and the parts that need it.
 pub fn Request.tasks(self, charges: [Charge]) -> List<Task> {
-  var list = TaskList.new(charges), part_positions = Map<Text, Size>()
+  proved require entered.has_no_repeats(charges)
+
+  claim succeeds == entered.is_sound(charges, @parts, @shared_searches)
+  claim if succeeds {
+    every task in result { task.fits(charges.size, @parts.size) }
+  }
+
+  claim if succeeds {
+    entered.lists_the_work(result, charges, self, @parts, @shared_searches)
+  }
+
+  index = ChargeIndex.of(charges)
+  var tasks = List<Task>(), part_positions = Map<Text, Size>()
   for at, part in @parts {
+    invariant entered.is_sound(charges, @parts[..at], [])
+    invariant every name, position in part_positions {
+      position < at and @parts[position].name == name
+    }
+
+    invariant every done in @parts[..at] { part_positions.has(done.name) }
+    invariant every task in tasks { task.fits(charges.size, @parts.size) }
+    invariant entered.lists_the_work(tasks, charges, self, @parts[..at], [])
+
     if part_positions.has(part.name) { fail Mistake.repeated_part(part.name) }
     part_positions[part.name] = at
-    for rate, time in part.search { list.add(part.name, :search, rate, time.minutes, [at]) }
-    for rate, time in part.review { list.add(part.name, :review, rate, time.minutes, [at]) }
-    for rate, pages in part.pages { list.add(part.name, :copying, rate, pages, [at]) }
+    index.add_labor(edit tasks, part.name, :search, part.search, [at])
+    index.add_labor(edit tasks, part.name, :review, part.review, [at])
+    index.add_copying(edit tasks, part.name, part.pages, [at])
   }
 
   var search_names = Set<Text>()
-  for shared in @shared_searches {
+  for at, shared in @shared_searches {
+    invariant entered.is_sound(charges, @parts, @shared_searches[..at])
+    invariant every name: Text {
+      search_names.has(name) == any done in @shared_searches[..at] { done.name == name }
+    }
+
+    invariant every task in tasks { task.fits(charges.size, @parts.size) }
+    invariant entered.lists_the_work(tasks, charges, self, @parts, @shared_searches[..at])
+
     // A search that was entered twice would be charged twice.
     if search_names.has(shared.name) { fail Mistake.repeated_search(shared.name) }
     search_names.add(shared.name)
     parts = shared.find_parts(part_positions)
-    for rate, time in shared.search { list.add(shared.name, :search, rate, time.minutes, parts) }
+    index.add_labor(edit tasks, shared.name, :search, shared.search, parts)
   }
 
-  list.tasks
+  tasks
 }
 
 fn SharedSearch.find_parts(self, positions: Map<Text, Size>) -> List<Size> {
+  claim succeeds == (not @parts.is_empty() and every name in @parts { positions.has(name) })
+  claim if succeeds {
+    result.size == @parts.size and every at, name in @parts { positions.get(name) == result[at] }
+  }
+
   if @parts.is_empty() { fail Mistake.search_without_parts(@name) }
   @parts.map(part => positions.get(part) else fail Mistake.unknown_part(@name, part))
 }
 
-type TaskList { charge_positions: Map<(Work, Text), Size>, tasks: List<Task> = [] }
+// Where each kind of work at each rate is in a tariff's charges.
+type ChargeIndex { positions: Map<(Work, Text), Size>, charges: ProofOnly<List<Charge>> }
+  claim entered.has_no_repeats(@charges)
+  claim every key, at in @positions {
+    at < @charges.size and (@charges[at].work, @charges[at].rate) == key
+  }
+  claim every charge in @charges { @positions.has((charge.work, charge.rate)) }
 
-fn TaskList.new(charges: [Charge]) -> TaskList {
-  var charge_positions = Map<(Work, Text), Size>()
-  for at, charge in charges { charge_positions[(charge.work, charge.rate)] = at }
-  TaskList { charge_positions }
+fn ChargeIndex.of(charges: [Charge]) -> ChargeIndex {
+  proved require entered.has_no_repeats(charges)
+
+  claim result.charges == charges
+
+  var positions = Map<(Work, Text), Size>()
+  for at, charge in charges { positions[(charge.work, charge.rate)] = at }
+  ChargeIndex { positions, charges: proof_only(charges) }
 }
 
-fn TaskList.add(edit self, owner: Str, work: Work, rate: Str, units: Count, parts: [Size]) {
-  charge = @charge_positions.get((work, rate)) else fail Mistake.unknown_rate(owner, work, rate)
-  @tasks.push(Task { charge, units, parts })
+fn ChargeIndex.find(self, owner: Str, work: Work, rate: Str) -> Size {
+  @positions.get((work, rate)) else fail Mistake.unknown_rate(owner, work, rate)
+}
+
+// Adds a task for each rate, which all of `parts` need.
+fn ChargeIndex.add_labor(
+  self,
+  edit tasks: List<Task>,
+  owner: Str,
+  work: Work,
+  times: Map<Text, Time>,
+  parts: [Size],
+) {
+  claim succeeds == every rate, _ in times { entered.has_charge(@charges, work, rate) }
+  claim every task in tasks {
+    (old tasks).has(task) or (task.charge < @charges.size and task.parts == parts)
+  }
+
+  claim if succeeds {
+    every at, charge in @charges {
+      minutes = if charge.work == work { times.get(charge.rate)?.minutes else 0 } else { 0 }
+      grows_by(old tasks, tasks, at, minutes, parts)
+    }
+  }
+
+  for rate, time in times {
+    tasks.push(Task { charge: @find(owner, work, rate), units: time.minutes, parts })
+  }
+}
+
+fn ChargeIndex.add_copying(
+  self,
+  edit tasks: List<Task>,
+  owner: Str,
+  pages: Map<Text, Count>,
+  parts: [Size],
+) {
+  claim succeeds == every rate, _ in pages { entered.has_charge(@charges, :copying, rate) }
+  claim every task in tasks {
+    (old tasks).has(task) or (task.charge < @charges.size and task.parts == parts)
+  }
+
+  claim if succeeds {
+    every at, charge in @charges {
+      copies = if charge.work is :copying { pages.get(charge.rate) else 0 } else { 0 }
+      grows_by(old tasks, tasks, at, copies, parts)
+    }
+  }
+
+  for rate, units in pages {
+    tasks.push(Task { charge: @find(owner, :copying, rate), units, parts })
+  }
+}
+
+// A charge has `units` more work than before, for as long as any of `parts` remains.
+spec fn grows_by(before: [Task], after: [Task], charge: Int, units: Int, parts: [Size]) -> Bool {
+  every omitted: List<Int> {
+    added = if any part in parts { not omitted.has(part) } { units } else { 0 }
+    rules.needed_units(after, omitted, charge)
+      == rules.needed_units(before, omitted, charge) + added
+  }
 }
