@@ -146,3 +146,14 @@ pub spec fn lists_the_work(
     }
   }
 }
+
+// The request's total for each of the tariff's charges, when the named parts are omitted.
+pub spec fn workload(tariff: Tariff, request: Request, omitted: [Text]) -> [Int] {
+  tariff.charges.map(
+    charge => total_units(request.parts, request.shared_searches, omitted, charge.work, charge.rate)
+  )
+}
+
+pub spec fn fee_without(tariff: Tariff, request: Request, omitted: [Text]) -> Int {
+  rules.fee(tariff, workload(tariff, request, omitted))
+}

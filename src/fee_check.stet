@@ -1,7 +1,9 @@
 // The library's entry point. `check` recomputes an agency's fee for a records request, compares it
 // with the agency's quote, and prices the request with each part omitted.
-import ./amounts { Amount }
+import ./amounts { Amount, TooLarge }
+import ./entered
 import ./estimate { Task }
+import ./laws
 import ./request { Mistake, Request }
 import ./rules
 import ./schedule { Schedule }
@@ -22,6 +24,18 @@ pub data Omission { part: Text, fee: Amount, saving: Amount }
 
 // Fails with a Mistake, or with TooLarge.
 pub fn check(schedule: Schedule, request: Request) -> Findings {
+  claim never panics
+  claim if schedule.tariff_for(request.category) is some(tariff)
+      and entered.is_sound(tariff.charges, request.parts, request.shared_searches) {
+    if rules.fits(tariff, entered.workload(tariff, request, [])) {
+      succeeds and are_right_findings(tariff, request, result)
+    } else {
+      fails TooLarge
+    }
+  } else {
+    fails Mistake
+  }
+
   tariff = tariff_of(schedule, request)
   findings_for(request, tariff, request.tasks(tariff.charges))
 }
@@ -38,38 +52,30 @@ fn tariff_of(schedule: Schedule, request: Request) -> Tariff {
 }
 
 fn findings_for(request: Request, tariff: Tariff, tasks: [Task]) -> Findings {
-  claim if succeeds {
-    result.bill.fee.units == rules.fee_without(tariff, tasks, [])
-  }
+  proved require entered.is_sound(tariff.charges, request.parts, request.shared_searches)
+  proved require every task in tasks { task.fits(tariff.charges.size, request.parts.size) }
+  proved require entered.lists_the_work(
+    tasks, tariff.charges, request, request.parts, request.shared_searches,
+  )
 
-  claim if succeeds {
-    is_right_verdict(result.verdict, request.quote, result.bill.fee)
-  }
+  claim succeeds == rules.fits(tariff, entered.workload(tariff, request, []))
+  claim if succeeds { are_right_findings(tariff, request, result) }
 
-  // Every part is listed, under its own name and with the fee that's left without it.
-  claim if succeeds {
-    result.omissions.size == request.parts.size and every at, part in request.parts {
-      any omission in result.omissions {
-        omission.part == part.name and omission.fee.units == rules.fee_without(tariff, tasks, [at])
-      }
-    }
-  }
-
-  claim if succeeds {
-    every omission in result.omissions { omission.fee + omission.saving == result.bill.fee }
-  }
-
-  claim if succeeds {
-    every at in 1..result.omissions.size {
-      result.omissions[at - 1].saving >= result.omissions[at].saving
-    }
-  }
-
+  prove entered.are_same_parts(request, [], [])
+  prove rules.workload_of(tariff, tasks, []) == entered.workload(tariff, request, [])
   priced = estimate.price(tariff, tasks, request.parts.size)
   fee = priced.bill.fee
 
   var omissions = List<Omission>()
   for at, part in request.parts {
+    invariant omissions.size == at and every done, omission in omissions {
+      omission.part == request.parts[done].name
+        and is_right_omission(tariff, request, fee, omission)
+    }
+
+    prove entered.are_same_parts(request, [at], [part.name])
+    prove rules.workload_of(tariff, tasks, [at]) == entered.workload(tariff, request, [part.name])
+    proof laws.omitting_never_costs_more(tariff, tasks, [], [at])
     without = priced.fees_without[at]
     omissions.push(Omission { part: part.name, fee: without, saving: fee - without })
   }
@@ -79,6 +85,45 @@ fn findings_for(request: Request, tariff: Tariff, tasks: [Task]) -> Findings {
     bill: priced.bill,
     verdict: request.quote.map(quote => compare(quote, fee)),
     omissions,
+  }
+}
+
+pub spec fn are_right_findings(tariff: Tariff, request: Request, findings: Findings) -> Bool {
+  workload = entered.workload(tariff, request, [])
+  (bill, omissions) = (findings.bill, findings.omissions)
+  rules.is_right_bill(tariff, workload, bill)
+    and rules.gives_allowances(tariff, workload, bill)
+    and is_right_verdict(findings.verdict, request.quote, bill.fee)
+    and lists_every_part(request, omissions)
+    and (every omission in omissions { is_right_omission(tariff, request, bill.fee, omission) })
+    and every at in 1..omissions.size {
+      is_ranked_before(request, omissions[at - 1], omissions[at])
+    }
+}
+
+spec fn lists_every_part(request: Request, omissions: [Omission]) -> Bool {
+  omissions.size == request.parts.size
+    and (every part in request.parts {
+      any omission in omissions { omission.part == part.name }
+    })
+    and every omission in omissions { entered.has_part(request.parts, omission.part) }
+}
+
+spec fn is_right_omission(
+  tariff: Tariff,
+  request: Request,
+  fee: Amount,
+  omission: Omission,
+) -> Bool {
+  omission.fee.units == entered.fee_without(tariff, request, [omission.part])
+    and omission.fee + omission.saving == fee
+}
+
+// The larger saving comes first, and parts that save the same stay in the request's order.
+spec fn is_ranked_before(request: Request, first: Omission, second: Omission) -> Bool {
+  if first.saving != second.saving { return first.saving > second.saving }
+  every at, part in request.parts {
+    part.name != first.part or not entered.has_part(request.parts[..at], second.part)
   }
 }
 
