@@ -157,3 +157,18 @@ pub spec fn workload(tariff: Tariff, request: Request, omitted: [Text]) -> [Int]
 pub spec fn fee_without(tariff: Tariff, request: Request, omitted: [Text]) -> Int {
   rules.fee(tariff, workload(tariff, request, omitted))
 }
+
+// `narrowed` is the request as it would have been entered without the named parts. It has no quote
+// unless it's the whole request.
+pub spec fn is_narrowed(request: Request, names: [Text], narrowed: Request) -> Bool {
+  kept = request.shared_searches.filter(shared => shared.parts.is_empty() or remains(shared, names))
+  narrowed.category == request.category
+    and narrowed.quote == (if names.is_empty() { request.quote } else { none })
+    and identical(narrowed.parts, request.parts.filter(part => not names.has(part.name)))
+    and narrowed.shared_searches.size == kept.size
+    and every at, shared in narrowed.shared_searches {
+      shared.name == kept[at].name
+        and identical(shared.search, kept[at].search)
+        and shared.parts == kept[at].parts.filter(name => not names.has(name))
+    }
+}

@@ -4,7 +4,7 @@ import ./amounts { Amount, TooLarge }
 import ./entered
 import ./estimate { Task }
 import ./laws
-import ./request { Mistake, Request }
+import ./request { Mistake, NoSuchPart, Request }
 import ./rules
 import ./schedule { Schedule }
 import ./tariff { Bill, Tariff }
@@ -43,6 +43,18 @@ pub fn check(schedule: Schedule, request: Request) -> Findings {
 // The request that's left when the named parts are withdrawn. Fails with NoSuchPart, or with a
 // Mistake anywhere in the whole request, since `check` won't see those in what was withdrawn.
 pub fn narrow(schedule: Schedule, request: Request, names: [Text]) -> Request {
+  claim never panics
+  claim if schedule.tariff_for(request.category) is some(tariff)
+      and entered.is_sound(tariff.charges, request.parts, request.shared_searches) {
+    if every name in names { entered.has_part(request.parts, name) } {
+      succeeds and entered.is_narrowed(request, names, result)
+    } else {
+      fails NoSuchPart
+    }
+  } else {
+    fails Mistake
+  }
+
   _ = request.tasks(tariff_of(schedule, request).charges)
   request.without(names)
 }

@@ -97,12 +97,12 @@ proof fn owed_tasks_are_enough(tariff: Tariff, tasks: [Task], omitted: [Int], at
     or needed_units(tasks, omitted, at) == needed_units(owed_tasks(tariff, tasks), omitted, at)
 }
 
-spec fn owes_no_more(tariff: Tariff, less: [Int], more: [Int]) -> Bool {
+pub spec fn owes_no_more(tariff: Tariff, less: [Int], more: [Int]) -> Bool {
   less.size == more.size == tariff.charges.size
     and every at in 0..less.size { is_exempt(tariff, at) or 0 <= less[at] <= more[at] }
 }
 
-proof fn less_work_never_costs_more(tariff: Tariff, less: [Int], more: [Int]) {
+pub proof fn less_work_never_costs_more(tariff: Tariff, less: [Int], more: [Int]) {
   require owes_no_more(tariff, less, more)
 
   claim subtotal(tariff, less) <= subtotal(tariff, more)
@@ -115,7 +115,7 @@ proof fn less_work_never_costs_more(tariff: Tariff, less: [Int], more: [Int]) {
   }
 }
 
-proof fn less_work_fits(tariff: Tariff, less: [Int], more: [Int]) {
+pub proof fn less_work_fits(tariff: Tariff, less: [Int], more: [Int]) {
   require less.size == more.size == tariff.charges.size, fits(tariff, more)
   require every at, units in less { 0 <= units <= more[at] }
 

@@ -64,24 +64,30 @@ pub NoSuchPart is Shown {
 // it was for the whole request. So do any mistakes in those parts, which is why other modules call
 // `fee_check.narrow`.
 pub fn Request.without(self, names: [Text]) -> Request {
+  claim succeeds == every name in names { entered.has_part(@parts, name) }
+  claim if succeeds { entered.is_narrowed(self, names, result) }
+
   for name in names {
     if not @parts.any(part => part.name == name) { fail NoSuchPart { name } }
   }
 
+  searches = @shared_searches.filter(shared => shared.outlasts(names))
   Request {
     category: @category,
     quote: if names.is_empty() { @quote } else { none },
     parts: @parts.filter(part => not names.has(part.name)),
-    shared_searches: @shared_searches.filter_map(shared => shared.without(names)),
+    shared_searches: searches.map(shared => shared.without(names)),
   }
 }
 
-// Returns none if the last of its parts is withdrawn. A search that never had any stays, so that
-// it's still refused as a mistake.
-fn SharedSearch.without(self, names: [Text]) -> SharedSearch? {
-  parts = @parts.filter(part => not names.has(part))
-  if parts.is_empty() and not @parts.is_empty() { return none }
-  SharedSearch { ..self, parts }
+// A search goes with the last of its parts. One that never had any stays, so that it's still
+// refused as a mistake.
+fn SharedSearch.outlasts(self, names: [Text]) -> Bool {
+  @parts.is_empty() or @parts.any(part => not names.has(part))
+}
+
+fn SharedSearch.without(self, names: [Text]) -> SharedSearch {
+  SharedSearch { ..self, parts: @parts.filter(part => not names.has(part)) }
 }
 
 // Lists each piece of work once, with the charge that it falls under and the parts that need it.
