@@ -3,10 +3,102 @@
 import ./entered { is_narrowed, is_sound, remains, shared_units, total_units, workload }
 import ./fee_check { Omission, check, narrow }
 import ./laws
-import ./request { Request }
+import ./request { Request, SharedSearch }
 import ./rules
-import ./schedule { Schedule }
+import ./schedule { Category, Schedule }
 import ./tariff { Charge, Tariff, Work }
+
+// Work that the category doesn't pay for is never billed, and uses no allowance.
+pub proof fn exempt_work_is_never_billed(schedule: Schedule, request: Request) {
+  claim if check(schedule, request) returns findings
+      and schedule.categories.get(request.category) is some(category) {
+    every line in findings.bill.lines {
+      category.pays_for.has(line.charge.work) or (line.amount == 0 and line.free == 0)
+    }
+  }
+
+  if check(schedule, request) returns findings
+      and schedule.tariff_for(request.category) is some(tariff) {
+    prove every at, line in findings.bill.lines {
+      rules.is_right_line(tariff, workload(tariff, request, []), at, line)
+        and line.charge == tariff.charges[at]
+        and (line.charge.liability is not :exempt or line.free == 0)
+    }
+  }
+}
+
+// A fee depends only on the totals of the work that the category pays for. So no amount of exempt
+// work changes it, and nor does splitting the same work among more parts.
+pub proof fn only_owed_totals_count(
+  schedule: Schedule,
+  category: Category,
+  one: Request,
+  other: Request,
+) {
+  require one.category == other.category, schedule.categories.get(one.category) == category
+  require every work in category.pays_for {
+    every rate: Text {
+      total_units(one.parts, one.shared_searches, [], work, rate)
+        == total_units(other.parts, other.shared_searches, [], work, rate)
+    }
+  }
+
+  claim if check(schedule, one) returns first and check(schedule, other) returns second {
+    first.bill.fee == second.bill.fee
+  }
+
+  if schedule.tariff_for(one.category) is some(tariff) {
+    laws.less_work_never_costs_more(tariff, workload(tariff, one, []), workload(tariff, other, []))
+    laws.less_work_never_costs_more(tariff, workload(tariff, other, []), workload(tariff, one, []))
+  }
+}
+
+// A search costs the same however many parts it's said to serve.
+pub proof fn a_search_is_charged_once(
+  schedule: Schedule,
+  request: Request,
+  at: Size,
+  names: List<Text>,
+  other: Request,
+) {
+  require at < request.shared_searches.size
+  require other.category == request.category, identical(other.parts, request.parts)
+  require identical(other.shared_searches, request.shared_searches.with_item_at(at, SharedSearch {
+    ..request.shared_searches[at],
+    parts: names,
+  }))
+
+  claim if check(schedule, request) returns first and check(schedule, other) returns second {
+    first.bill.fee == second.bill.fee
+  }
+
+  if check(schedule, request) returns _
+      and check(schedule, other) returns _
+      and schedule.categories.get(request.category) is some(category) {
+    prove remains(request.shared_searches[at], []) and remains(other.shared_searches[at], [])
+    prove every work in category.pays_for {
+      every rate: Text {
+        total_units(request.parts, request.shared_searches, [], work, rate)
+          == total_units(other.parts, other.shared_searches, [], work, rate)
+      }
+    }
+
+    only_owed_totals_count(schedule, category, request, other)
+  }
+}
+
+// Nobody is asked for a fee that's below the threshold, and a bill is called waived just when it
+// would have come to one.
+pub proof fn a_small_fee_is_waived(schedule: Schedule, request: Request) {
+  claim if check(schedule, request) returns findings {
+    bill = findings.bill
+    bill.is_waived() == (0 < bill.subtotal < schedule.waive_below)
+      and bill.fee == (if bill.is_waived() { 0 } else { bill.subtotal })
+      and every omission in findings.omissions {
+        omission.fee == 0 or omission.fee >= schedule.waive_below
+      }
+  }
+}
 
 // The price shown without a part is the fee for the request with that part withdrawn.
 pub proof fn omission_is_as_if_never_asked(
