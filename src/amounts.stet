@@ -56,8 +56,8 @@ fn read_hours(number: Str) -> Count? {
   places = fraction else "0"
   if not places.bytes.all(byte => byte.is_digit()) { return none }  // Decimals allow an exponent.
   hundredths = (try Fraction.read("0.{places}")).units
-  if hundredths * 60 % 100 != 0 { return none }
-  Count.of(try (try hours.checked_mul(60)).checked_add(hundredths * 60 / 100))
+  if hundredths % 5 != 0 { return none }  // Five hundredths are three minutes.
+  Count.of(try (try hours.checked_mul(60)).checked_add(hundredths / 5 * 3))
 }
 
 // No fraction of an hour with more places than two is a whole number of minutes.

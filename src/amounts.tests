@@ -24,3 +24,20 @@ expect Time.read("1h 9223372036854775807m") is none
 expect [0, 45, 120, 135].map(minutes => "{Time { minutes }}") == ["0m", "45m", "2h", "2h 15m"]
 
 test "a time reads back from its text" (time: Time) { expect Time.read("{time}") == time }
+
+test "a fraction of an hour is read just when it's whole minutes" {
+  for thousandths in 0..1000 {
+    time = Time.read("2.{thousandths.zero_pad(3)}h")
+    if thousandths * 60 % 1000 == 0 {
+      expect time == Time { minutes: 120 + thousandths * 60 / 1000 }
+    } else {
+      expect time is none
+    }
+  }
+}
+
+test "the longest time is read, and no longer one" {
+  expect Time.read("153722867280912930.1h 1m") == Time { minutes: Int.max_value() }
+  text = each("153722867280912930.15h", "153722867280912931h", "9223372036854775808m")
+  expect Time.read(text) is none
+}

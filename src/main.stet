@@ -1,6 +1,8 @@
 // fee-check SCHEDULE REQUEST [--without PART]...
 //
 // Drives the library. This is the only module that reads or prints anything.
+must not panic
+
 import cli
 import io
 import json
