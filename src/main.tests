@@ -79,6 +79,30 @@ test "a mistake in the request exits with 1, and says what it is" with scenarios
   })
 }
 
+test "a shared search is still charged when one of its parts is withdrawn" with scenarios {
+  with_examples(() => {
+    expect run_command(`schedule request --without "Mayor's email"`).stdout.ends_with("""
+      Fee: $351.50
+
+      Without             Fee    Saves
+      Deputy's email   $34.00  $317.50
+      Contracts       $267.50   $84.00
+
+      Shared search  Goes only without all of
+      Mail archive   Deputy's email
+
+      """)
+  })
+}
+
+test "only the totals of the parts that remain have to fit" with scenarios {
+  with_examples(() => {
+    write_file("request", example_request.replace("900", "9223372036854775807"))
+    result = run_command(`schedule request --without "Mayor's email"`)
+    expect result.exit_code == 0 and result.stdout.contains("Fee: $351.50\n")
+  })
+}
+
 test "withdrawing parts doesn't hide a mistake in them" with scenarios {
   (right, wrong, message) = each(
     (`"Contracts"`, `"Mayor's email"`, `two parts are named "Mayor's email"`),

@@ -1,7 +1,7 @@
 import ./amounts { Price }
 import ./fee_check
 import ./request { Part }
-import ./schedule { Schedule }
+import ./schedule { Category, Schedule }
 
 const example_schedule: [u8] = embed "../examples/schedule.json"
 
@@ -41,6 +41,24 @@ test "an empty request has only a fee" {
 
 test "a name can't forge a line of the report" {
   expect not report_on(copies("Memos\nFee: $9", 1)).contains("\nFee: $9")
+}
+
+test "nor can any other name" {
+  forged = "x\nFee: $9"
+  schedule = Schedule {
+    hourly_rates: Map.of_pairs([(Text(forged), 60)]),
+    categories: Map.of_pairs([(Text(forged), Category { pays_for: [:search] })]),
+  }
+
+  search = Map.of_pairs([(Text(forged), Time { minutes: 5 })])
+  request = Request {
+    category: forged,
+    parts: [Part { name: forged }],
+    shared_searches: [SharedSearch { name: forged, parts: [forged], search }],
+  }
+
+  lines = text(request, fee_check.check(schedule, request), [forged]).lines()
+  expect lines.filter(line => line.starts_with("Fee:")) == ["Fee: $5.00"]
 }
 
 test "a price shows a fraction of a cent only if it has one" {

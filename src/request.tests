@@ -38,6 +38,8 @@ test "a request that contradicts itself or the schedule is refused" {
     == `the schedule has no page rate "clerk", which "Emails" uses for copying`
   expect mistake_after(`"clerk": "3h"`, `"paper": "3h"`)
     == `the schedule has no hourly rate "paper", which "Server" uses for search`
+  expect mistake_after(`"clerk": "1.5h"`, `"judge": "1.5h"`)
+    == `the schedule has no hourly rate "judge", which "Emails" uses for review`
   expect mistake_after(`["Texts"]`, `["Calls"]`)
     == `the search "Phone" names "Calls", which isn't a part`
   expect mistake_after(`["Texts"]`, `[]`) == `the search "Phone" names no parts`
@@ -48,6 +50,33 @@ test "a request that contradicts itself or the schedule is refused" {
 test "a misspelled field or a negative count is refused" {
   expect tasks_of(sample.replace("review", "reveiw")) fails json.Error { .. }
   expect tasks_of(sample.replace("40", "-40")) fails json.Error { path: "parts[0].pages.paper", .. }
+}
+
+test "an entry that would lose or distort work is refused, with where it is" {
+  (right, wrong, path) = each(
+    (`"paper": 40`, `"paper": 40, "paper": 2`, "parts[0].pages.paper"),
+    (`40`, `40.5`, "parts[0].pages.paper"),
+    (`"1.5h"`, `"1.33h"`, "parts[0].review.clerk"),
+    (`"20m"`, `"-20m"`, "parts[1].search.clerk"),
+    (`"media",`, `"media", "quote": -1,`, "quote"),
+    (`"media",`, `"media", "quote": 1.005,`, "quote"),
+    (`"search": {}`, `"search": {}, "review": {}`, "shared_searches[1].review"),
+    (`, "search": {}`, "", "shared_searches[1].search"),
+  )
+
+  _ = Request.from_json(sample.replace(right, wrong)) catch e {
+    expect e.path == path
+    return
+  }
+
+  panic("it was accepted")
+}
+
+test "a name has to match in case and spacing" {
+  expect mistake_after(`"paper"`, `"Paper"`)
+    == `the schedule has no page rate "Paper", which "Emails" uses for copying`
+  expect mistake_after(`["Texts"]`, `["Texts "]`)
+    == `the search "Phone" names "Texts ", which isn't a part`
 }
 
 test "a shared search stays until the last of its parts is withdrawn" {

@@ -53,7 +53,12 @@ test "a mistake in a schedule is refused, with where it is" {
   (right, wrong, path) = each(
     (`"senior": 60`, `"senior": -60`, "hourly_rates.senior"),
     (`"aide"`, `"clerk"`, "hourly_rates.clerk"),
+    (`0.075`, `0.07501`, "page_rates.paper"),
     (`"15m"`, `"0m"`, "round_labor"),
+    (`, "direction": "nearest"`, "", "round_labor.direction"),
+    (`25`, `-25`, "waive_below"),
+    (`100`, `-100`, "categories.media.free_pages"),
+    (`"pays_for": ["copying"], `, "", "categories.media.pays_for"),
     (`25`, `25.001`, "waive_below"),
     (`"free_pages"`, `"free_page"`, "categories.media.free_page"),
     (`"1h"`, `1`, "categories.public.free_time"),
@@ -66,4 +71,29 @@ test "a mistake in a schedule is refused, with where it is" {
   }
 
   panic("it was accepted")
+}
+
+test "what a schedule leaves out is no rates, rounding, waiver or allowance" {
+  category = Category {
+    pays_for: [:review],
+    free_time: Time { minutes: 0 },
+    free_time_covers: [:search, :review],
+    free_pages: 0,
+  }
+
+  expect Schedule.from_json(`{"categories": {"firm": {"pays_for": ["review"]}}}`) == Schedule {
+    hourly_rates: Map(),
+    page_rates: Map(),
+    round_labor: RoundLabor { to: Time { minutes: 1 }, direction: :up },
+    free_first: :highest_rate,
+    waive_below: 0,
+    categories: Map.of_pairs([("firm", category)]),
+  }
+}
+
+test "a schedule's choices and fractions of a cent are read as they're written" {
+  source = sample.replace(`"nearest"}`, `"down"}, "free_first": "lowest_rate"`)
+  schedule = Schedule.from_json(source.replace("0.075", "0.0751"))
+  expect schedule.round_labor.direction == :down and schedule.free_first == :lowest_rate
+  expect schedule.page_rates.get("paper") == 0.0751
 }

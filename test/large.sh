@@ -31,3 +31,7 @@ awk 'BEGIN {
 # That's 299,878 minutes at $1, and 999,900 pages at 10 cents. Each part alone saves $1 of each.
 grep -qxF 'Fee: $399,868.00' report
 [ "$(grep -c ' \$399,866\.00  \$2\.00$' report)" = 100000 ]
+
+# Withdrawing the first two parts saves their own $4, and the $2 search that only they shared.
+"$PROGRAM" schedule.json request.json --without p0 --without p1 > report
+grep -qxF 'Fee: $399,862.00' report
