@@ -73,16 +73,17 @@ pub spec fn own_units(part: Part, work: Work, rate: Text) -> Int {
   }
 }
 
-pub spec fn shared_units(shared: SharedSearch, work: Work, rate: Text) -> Int {
-  if work is :search { shared.search.get(rate)?.minutes else 0 } else { 0 }
-}
-
 pub spec fn remains(shared: SharedSearch, omitted: [Text]) -> Bool {
   any name in shared.parts { not omitted.has(name) }
 }
 
-// All of one kind of work at one rate, when the named parts are omitted. A shared search counts
-// once, for as long as any of its parts remains.
+// A shared search counts once, for as long as any of its parts remains.
+pub spec fn shared_units(shared: SharedSearch, omitted: [Text], work: Work, rate: Text) -> Int {
+  if work is not :search or not remains(shared, omitted) { return 0 }
+  shared.search.get(rate)?.minutes else 0
+}
+
+// All of one kind of work at one rate, when the named parts are omitted.
 pub spec fn total_units(
   parts: [Part],
   searches: [SharedSearch],
@@ -91,11 +92,7 @@ pub spec fn total_units(
   rate: Text,
 ) -> Int {
   parts.sum(part => if omitted.has(part.name) { 0 } else { own_units(part, work, rate) })
-    + searches.sum(shared => if remains(shared, omitted) {
-      shared_units(shared, work, rate)
-    } else {
-      0
-    })
+    + searches.sum(shared => shared_units(shared, omitted, work, rate))
 }
 
 pub spec fn is_priced_part(charges: [Charge], part: Part) -> Bool {

@@ -73,7 +73,6 @@ fn findings_for(request: Request, tariff: Tariff, tasks: [Task]) -> Findings {
   claim succeeds == rules.fits(tariff, entered.workload(tariff, request, []))
   claim if succeeds { are_right_findings(tariff, request, result) }
 
-  prove entered.are_same_parts(request, [], [])
   prove rules.workload_of(tariff, tasks, []) == entered.workload(tariff, request, [])
   priced = estimate.price(tariff, tasks, request.parts.size)
   fee = priced.bill.fee

@@ -122,6 +122,8 @@ pub proof fn less_work_fits(tariff: Tariff, less: [Int], more: [Int]) {
   claim fits(tariff, less)
 
   less_work_never_costs_more(tariff, less, more)
+
+  // Rounding can push a line past the limit, but no line of the smaller bill is rounded higher.
   prove every at in 0..less.size {
     billed_units(tariff, less, at) <= billed_units(tariff, more, at)
   } by {

@@ -76,13 +76,6 @@ pub proof fn a_search_is_charged_once(
       and check(schedule, other) returns _
       and schedule.categories.get(request.category) is some(category) {
     prove remains(request.shared_searches[at], []) and remains(other.shared_searches[at], [])
-    prove every work in category.pays_for {
-      every rate: Text {
-        total_units(request.parts, request.shared_searches, [], work, rate)
-          == total_units(other.parts, other.shared_searches, [], work, rate)
-      }
-    }
-
     only_owed_totals_count(schedule, category, request, other)
   }
 }
@@ -147,6 +140,7 @@ proof fn narrowing_is_omitting(tariff: Tariff, request: Request, names: [Text], 
     less[at] == workload(tariff, request, names)[at] and 0 <= less[at] <= more[at]
   } by {
     narrowing_leaves_the_rest(request, names, narrowed, charge.work, charge.rate)
+    omitting_adds_no_work(request, names, charge.work, charge.rate)
   }
 
   laws.less_work_fits(tariff, less, more)
@@ -174,26 +168,20 @@ proof fn narrowing_leaves_the_rest(
 ) {
   require is_narrowed(request, names, narrowed)
 
-  spec left = total_units(narrowed.parts, narrowed.shared_searches, [], work, rate)
-  claim left == total_units(request.parts, request.shared_searches, names, work, rate)
-  claim 0 <= left <= total_units(request.parts, request.shared_searches, [], work, rate)
+  claim total_units(narrowed.parts, narrowed.shared_searches, [], work, rate)
+    == total_units(request.parts, request.shared_searches, names, work, rate)
 
+  // The searches that were kept add what they did before, and those that went added nothing.
   spec kept =
     request.shared_searches.filter(shared => shared.parts.is_empty() or remains(shared, names))
-  prove every at, shared in narrowed.shared_searches {
-    remains(shared, []) == remains(kept[at], names)
-  }
-
-  prove narrowed.shared_searches.map(shared => if remains(shared, []) {
-    shared_units(shared, work, rate)
-  } else {
-    0
-  })
-    == kept.map(shared => if remains(shared, names) { shared_units(shared, work, rate) } else { 0 })
-  prove total_units([], narrowed.shared_searches, [], work, rate)
-    == total_units([], kept, names, work, rate)
+  prove narrowed.shared_searches.map(shared => shared_units(shared, [], work, rate))
+    == kept.map(shared => shared_units(shared, names, work, rate))
   prove total_units([], kept, names, work, rate)
     == total_units([], request.shared_searches, names, work, rate)
-  prove total_units(narrowed.parts, [], [], work, rate)
-    == total_units(request.parts, [], names, work, rate)
+}
+
+proof fn omitting_adds_no_work(request: Request, names: [Text], work: Work, rate: Text) {
+  claim 0
+    <= total_units(request.parts, request.shared_searches, names, work, rate)
+    <= total_units(request.parts, request.shared_searches, [], work, rate)
 }
