@@ -96,21 +96,40 @@ pub fn biggest_saving(schedule_json: Str, request_json: Str) -> Text? {
 
 ## What's proved and what's tested
 
-The library turns the schedule into a list of charges and the request into a list of tasks, and
-prices those. For any such lists, whenever it gives an answer, it's proved that:
+The proofs start at a `Schedule` and a `Request`, and end at the findings that `fee_check.check`
+returns. src/entered.stet says what those records mean, and src/rules.stet says what a fee is. For
+every schedule and request, it's proved that:
 
-- Each line of the bill, and the fee, are what the rules in src/rules.stet say, to the cent.
-- Work is exempt just when the category doesn't pay for it, and exempt work never changes a fee.
-- A shared search costs the same as if one remaining part needed it, and nothing once none remains.
+- A request is refused as a mistake just when it has an unknown category, rate or part, two parts or
+  two shared searches of one name, or a shared search with no parts. Any other is priced, unless a
+  total of minutes, pages or cents doesn't fit in 64 bits.
+- The bill has one line for each kind of work at each of the schedule's rates, with the schedule's
+  price and all the work that was entered for it. The lines, their rounding and the fee are what the
+  rules say, to the cent.
+- Work is exempt just when the category doesn't pay for it. Exempt work is never billed, uses no
+  allowance and never changes a fee.
+- A shared search is charged once, however many parts it serves, and until none of them remains.
 - The free time and pages are given once: the category's allowance, or all that can be used if that's
-  less.
+  less. They go to the work that they cover, in the order that the schedule chooses. Splitting the
+  same work among more parts doesn't change the fee.
 - A fee below the threshold is waived, and any other is owed in full.
-- Every part is listed with the fee for the work that's left without it, the largest saving first.
-- Omitting parts never raises the fee.
+- Every part is listed once, with the fee that `check` gives when that part is withdrawn. The largest
+  saving is first, and ties keep the request's order.
+- `fee_check.narrow` takes out just the named parts, the searches that only they needed, and the
+  quote. It refuses a name that isn't a part, and a mistake anywhere in the whole request.
+- If a request can be priced, so can what's left without any of its parts, and that never costs more.
 - The gap from the quote is exact, and in the right direction.
 
-Making those two lists is only tested, apart from the exemptions, the size of the allowances and the
-threshold. That includes matching names to rates and parts, which work gets an allowance and in what
-order, and `--without`. A slow model that counts every minute and page checks them on generated
-requests. Reading the files, refusing mistakes, accepting valid input and printing the report are
-only tested too. A script runs the built command on a request of 100,000 parts.
+It's also proved that no input makes the command panic. The proofs assume that memory and time don't
+run out, and rely on the claims of Stet's own libraries.
+
+These are only tested:
+
+- Reading the JSON into those records: times, money, defaults, and refusing an unknown field or a
+  number that's out of range. The records' types hold those ranges, which are checked at run time.
+- Which mistake a refusal names, and its wording.
+- The printed report, the command's exit codes, and that it passes its files and `--without` to the
+  library.
+- That the rules are the ones that were meant. Fees that were worked out by hand check them, and so
+  does a slow model that counts every minute and page of generated requests.
+- Size. A script runs the built command on a request of 100,000 parts.
