@@ -22,3 +22,12 @@ fn main() {
 END
 
 [ "$(stet run)" = 441.50 ]
+
+# Only `narrow` withdraws parts, since it checks them for mistakes first.
+cat >> src/main.stet <<'END'
+
+pub fn unchecked(whole: Request) -> Request { whole.without(["Contracts"]) }
+END
+
+if stet check > errors 2>&1; then exit 1; fi
+grep -q 'not-public: .*without' errors

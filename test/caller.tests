@@ -1,0 +1,56 @@
+// Uses the library as another program would, so it can see only what records_fee.stet exports.
+import json
+import records_fee {
+  Category, Mistake, NoSuchPart, Omission, Part, Request, RoundLabor, Schedule, SharedSearch, Time,
+  TooLarge,
+}
+
+fn schedule() -> Schedule {
+  category = Category { pays_for: [:search, :copying], free_time: Time { minutes: 60 } }
+  Schedule {
+    hourly_rates: Map.of_pairs([("clerk", 20)]),
+    page_rates: Map.of_pairs([("paper", 0.10)]),
+    round_labor: RoundLabor { to: Time { minutes: 15 }, direction: :up },
+    free_first: :lowest_rate,
+    categories: Map.of_pairs([("public", category)]),
+  }
+}
+
+fn request(pages: records_fee.Count = 50) -> Request {
+  search = Map.of_pairs([(Text("clerk"), Time { minutes: 110 })])
+  Request {
+    category: "public",
+    quote: 100,
+    parts: [Part { name: "Memos", pages: Map.of_pairs([("paper", pages)]) }, Part { name: "Logs" }],
+    shared_searches: [SharedSearch { name: "Archive", parts: ["Logs"], search }],
+  }
+}
+
+// The search's 50 minutes that aren't free round up to an hour at $20, and 50 pages are $5.
+test "a caller can build a request in code, and read its findings" {
+  findings = records_fee.check(schedule(), request())
+  expect findings.bill.fee == 25 and not findings.bill.is_waived()
+  expect findings.bill.lines.any(line => line.charge.work is :search and line.free == 60)
+  expect findings.verdict == :too_high(75)
+  expect findings.omissions == [
+    Omission { part: "Logs", fee: 5, saving: 20 },
+    Omission { part: "Memos", fee: 20, saving: 5 },
+  ]
+}
+
+test "a caller can narrow a request, and print its report" {
+  narrowed = records_fee.narrow(schedule(), request(), ["Logs"])
+  text = records_fee.report_text(narrowed, records_fee.check(schedule(), narrowed), ["Logs"])
+  expect text.contains("Withdrawn: Logs\n") and text.contains("Fee: $5.00\n")
+}
+
+test "a caller can tell each refusal from the others" {
+  stranger = Request { ..request(), category: "student" }
+  expect records_fee.check(schedule(), stranger) fails Mistake.unknown_category("student")
+  expect records_fee.narrow(schedule(), stranger, ["Logs"]) fails Mistake.unknown_category(
+    "student"
+  )
+  expect records_fee.narrow(schedule(), request(), ["Calls"]) fails NoSuchPart { name: "Calls" }
+  expect records_fee.check(schedule(), request(Int.max_value())) fails TooLarge {}
+  expect Request.from_json("[]") fails json.Error { .. }
+}
