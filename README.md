@@ -77,22 +77,21 @@ choices that were made where agencies differ.
 
 ## Using the library
 
-The library is all of src/ but main.stet, and reads and prints nothing. A `Schedule` and a `Request`
-are plain records, so you can also build them in code. From a module in src/:
+Add this folder to your program with `stet add DIR desk/records_fee`, where `desk` is any scope that
+you choose. The library reads and prints nothing. A `Schedule` and a `Request` are plain records, so
+you can also build them in code.
 
 ```stet
-import ./fee_check
-import ./request { Request }
-import ./schedule { Schedule }
+import desk/records_fee { Request, Schedule }
 
 pub fn biggest_saving(schedule_json: Str, request_json: Str) -> Text? {
-  findings = fee_check.check(Schedule.from_json(schedule_json), Request.from_json(request_json))
+  findings = records_fee.check(Schedule.from_json(schedule_json), Request.from_json(request_json))
   top = try findings.omissions.first()
   "Dropping {top.part} saves ${top.saving} of ${findings.bill.fee}"
 }
 ```
 
-`fee_check.narrow` withdraws parts, and `report.text` writes the report above.
+`records_fee.narrow` withdraws parts, and `records_fee.report_text` writes the report above.
 
 ## What's proved and what's tested
 
@@ -130,6 +129,8 @@ These are only tested:
 - Which mistake a refusal names, and its wording.
 - The printed report, the command's exit codes, and that it passes its files and `--without` to the
   library.
+- That another program can add the library, and that records_fee.stet passes its calls on to
+  `fee_check` and the report.
 - That the rules are the ones that were meant. Fees that were worked out by hand check them, and so
   does a slow model that counts every minute and page of generated requests.
 - Size. A script runs the built command on a request of 100,000 parts.

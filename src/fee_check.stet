@@ -1,4 +1,4 @@
-// The library's entry point. `check` recomputes an agency's fee for a records request, compares it
+// The library's core. `check` recomputes an agency's fee for a records request, compares it
 // with the agency's quote, and prices the request with each part omitted.
 import ./amounts { Amount, TooLarge }
 import ./entered

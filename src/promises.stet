@@ -1,4 +1,4 @@
-// What a requester can count on, proved of the library's own entry points, for any schedule and
+// What a requester can count on, proved of `check` and `narrow` themselves, for any schedule and
 // request. Nothing here runs.
 import ./entered { is_narrowed, is_sound, remains, shared_units, total_units, workload }
 import ./fee_check { Omission, check, narrow }

@@ -27,7 +27,9 @@ pub data SharedSearch { name: Text, parts: List<Text>, search: Map<Text, Time> }
 pub Request is Json
 
 // An unknown field is refused, since misspelled work would otherwise go unpriced.
-pub fn Request.from_json(source: [u8]) -> Request { json.decode_strict<Request>(source) }
+pub fn Request.from_json(source: [u8]) -> Request fails json.Error {
+  json.decode_strict<Request>(source)
+}
 
 // A request that contradicts itself or the schedule. `owner` is a part or a shared search.
 pub type Mistake =
@@ -63,7 +65,7 @@ pub NoSuchPart is Shown {
 // The request that's left when the named parts are withdrawn. If any is, the quote goes too, since
 // it was for the whole request. So do any mistakes in those parts, which is why other modules call
 // `fee_check.narrow`.
-pub fn Request.without(self, names: [Text]) -> Request {
+internal fn Request.without(self, names: [Text]) -> Request {
   claim succeeds == every name in names { entered.has_part(@parts, name) }
   claim if succeeds { entered.is_narrowed(self, names, result) }
 
@@ -91,7 +93,7 @@ fn SharedSearch.without(self, names: [Text]) -> SharedSearch {
 }
 
 // Lists each piece of work once, with the charge that it falls under and the parts that need it.
-pub fn Request.tasks(self, charges: [Charge]) -> List<Task> {
+internal fn Request.tasks(self, charges: [Charge]) -> List<Task> {
   proved require entered.has_no_repeats(charges)
 
   claim succeeds == entered.is_sound(charges, @parts, @shared_searches)

@@ -31,10 +31,12 @@ pub Schedule is Json
 
 // An unknown field is refused, since a misspelled allowance would otherwise raise the fee
 // unnoticed.
-pub fn Schedule.from_json(source: [u8]) -> Schedule { json.decode_strict<Schedule>(source) }
+pub fn Schedule.from_json(source: [u8]) -> Schedule fails json.Error {
+  json.decode_strict<Schedule>(source)
+}
 
 // Returns none if the schedule has no such category.
-pub fn Schedule.tariff_for(self, category_name: Str) -> Tariff? {
+internal fn Schedule.tariff_for(self, category_name: Str) -> Tariff? {
   claim never panics
   claim (result is not none) == @categories.has(category_name)
   claim if result is some(tariff) and @categories.get(category_name) is some(chosen) {

@@ -1,0 +1,57 @@
+// Recomputes an agency's fee for a records request, and shows which parts drive the cost. This is
+// what other programs import. The work and its proofs are in src/.
+
+pub module
+
+import ./src/amounts
+import ./src/fee_check
+import ./src/report
+import ./src/request
+import ./src/schedule
+import ./src/tariff
+
+pub type Count = amounts.Count
+pub type Time = amounts.Time
+pub type Usd = amounts.Usd
+pub type Amount = amounts.Amount
+pub type Price = amounts.Price
+
+pub type Schedule = schedule.Schedule
+pub type Category = schedule.Category
+pub type RoundLabor = schedule.RoundLabor
+pub type FreeFirst = schedule.FreeFirst
+pub type Direction = tariff.Direction
+pub type Work = tariff.Work
+
+pub type Request = request.Request
+pub type Part = request.Part
+pub type SharedSearch = request.SharedSearch
+
+pub type Findings = fee_check.Findings
+pub type Verdict = fee_check.Verdict
+pub type Omission = fee_check.Omission
+pub type Bill = tariff.Bill
+pub type Line = tariff.Line
+pub type Charge = tariff.Charge
+pub type Liability = tariff.Liability
+
+pub type Mistake = request.Mistake
+pub type NoSuchPart = request.NoSuchPart
+pub type TooLarge = amounts.TooLarge
+
+// Prices the request, compares that with its quote, and prices it with each part omitted.
+pub fn check(terms: Schedule, asked: Request) -> Findings fails Mistake | TooLarge {
+  fee_check.check(terms, asked)
+}
+
+// The request that's left when the named parts are withdrawn.
+pub fn narrow(terms: Schedule, asked: Request, names: [Text]) -> Request
+    fails Mistake | NoSuchPart {
+  fee_check.narrow(terms, asked, names)
+}
+
+// Writes a request's findings for a person to read. `withdrawn` names any parts that `narrow` took
+// out of it.
+pub fn report_text(asked: Request, findings: Findings, withdrawn: [Text] = []) -> Text {
+  report.text(asked, findings, withdrawn)
+}
