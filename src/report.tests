@@ -66,3 +66,28 @@ test "a price shows a fraction of a cent only if it has one" {
   charge = Charge { work: :copying, rate: "", price: Price.units(price), liability: :in_full }
   expect unit_price(charge) == shown
 }
+
+// The report's list for a search that serves these parts.
+fn list_for_search(names: List<Text>) -> Text {
+  request = Request {
+    category: "other",
+    parts: Set.of(names).keys().map(name => Part { name }),
+    shared_searches: [SharedSearch { name: "Shared server", parts: names, search: Map() }],
+  }
+
+  row = report_on(request).lines().last() else panic("a report has lines")
+  row.trim_prefix("Shared server  ")
+}
+
+test "a name with a semicolon can't pass for two of a search's parts" {
+  expect list_for_search(["Memos", "Logs"]) == "Memos; Logs"
+  expect list_for_search(["Memos; Logs"]) == `"Memos; Logs"`
+}
+
+test "a part that a search names twice is listed once" {
+  expect list_for_search(["Memos", "Logs", "Memos"]) == "Memos; Logs"
+}
+
+test "a part that is withdrawn twice is listed once" {
+  expect heading("other", ["Memos", "Memos"]) == "Category: other\nWithdrawn: Memos\n"
+}
