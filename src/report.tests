@@ -91,3 +91,39 @@ test "a part that a search names twice is listed once" {
 test "a part that is withdrawn twice is listed once" {
   expect heading("other", ["Memos", "Memos"]) == "Category: other\nWithdrawn: Memos\n"
 }
+
+// Reads a list as a person would. A name that opens with a quote runs to the quote that closes it,
+// and two quotes inside it stand for one.
+fn names_in(list: Str) -> List<Text> {
+  var names = List<Text>(), name = ""
+  for piece in list.split_text("; ") {
+    name.add(piece)
+    is_quoted = name.starts_with(`"`)
+    if is_quoted and name.count(`"`) % 2 == 1 {
+      name.add("; ")
+      continue
+    }
+
+    names.push(if is_quoted { name[1..name.size - 1].replace(`""`, `"`) } else { name })
+    name = ""
+  }
+
+  names
+}
+
+// Names are made of the characters that a list gives a meaning to.
+table Piece | spelling: Str {
+  word      | "Memos"
+  separator | "; "
+  semicolon | ";"
+  quote     | `"`
+}
+
+type Name = List<Piece> where 1 <= it.size <= 4
+
+test "a search's list reads back as its parts, once each" (first: Name, others: List<Name>) {
+  names = ([first] + others).map(name => name.map(piece => piece.spelling).join(""))
+  var distinct = List<Text>()
+  for name in names { distinct.push_unique(name) }
+  expect names_in(list_for_search(names)) == distinct
+}
