@@ -35,4 +35,6 @@ SPEC.md is silent on these. Each has the answer that the program gives today.
   as `1.33h`; and totals that don't fit in 64 bits. Exempt work has to be valid too.
 - A mistake is refused even if it's in a part that's withdrawn. But only the totals of the parts that
   remain have to fit in 64 bits.
-- A shared search that names a part twice counts it once.
+- A part that's named twice, by a shared search or by `--without`, is counted and listed once.
+- In a shared search's list of parts, a name that has a semicolon or opens with a quote is printed in
+  quotes, with its own quotes doubled.

@@ -21,7 +21,7 @@ pub fn text(request: Request, findings: Findings, withdrawn: [Text] = []) -> Tex
 
 fn heading(category: Str, withdrawn: [Text]) -> Text {
   var lines = "Category: {replace_control_chars(category)}\n"
-  for part in withdrawn { lines.add("Withdrawn: {replace_control_chars(part)}\n") }
+  for part in Set.of(withdrawn) { lines.add("Withdrawn: {replace_control_chars(part)}\n") }
   lines
 }
 
@@ -76,9 +76,18 @@ fn omission_table(omissions: [Omission]) -> Text {
 fn shared_search_table(searches: [SharedSearch]) -> Text {
   titled_table(
     ["Shared search", "Goes only without all of"],
-    searches.map(shared => [shared.name, shared.parts.join("; ")]),
+    searches.map(shared => [shared.name, part_list(shared.parts)]),
     [],
   )
+}
+
+fn part_list(names: [Text]) -> Text { Set.of(names).map(name => listed_name(name)).join("; ") }
+
+// A name that could pass for several, or for a quoted one, is quoted as in CSV.
+fn listed_name(name: Str) -> Text {
+  if not name.has(';') and not name.starts_with(`"`) { return name }
+  escaped = name.replace(`"`, `""`)
+  "\"{escaped}\""
 }
 
 // A table with no rows is left out.
