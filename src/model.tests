@@ -2,6 +2,7 @@
 // strikes out the free ones. The model calls none of the library's code.
 import ./amounts { Count, Price, Time, Usd }
 import ./fee_check
+import ./report
 import ./request { Part, Request, SharedSearch }
 import ./schedule { Category, FreeFirst, RoundLabor, Schedule }
 import ./tariff { Direction, Work }
@@ -161,4 +162,37 @@ test "a narrowed request matches the model" (terms: Terms, jobs: List<Job>, gone
     fee_check.narrow(schedule_of(terms), request_of(jobs), gone.map(topic => Text(topic.name)))
   expect fee_check.check(schedule_of(terms), narrowed).bill.fee
     == model_fee(terms, jobs, Topic.all.filter(topic => not gone.has(topic)))
+}
+
+fn dollars_in(word: Str) -> Usd {
+  Usd.read(word.trim_prefix("$").replace(",", "")) else panic("the report has dollars there")
+}
+
+test "the printed report has all the work, and the model's figures" (
+  terms: Terms,
+  jobs: List<Job>,
+) {
+  request = request_of(jobs)
+  text = report.text(request, fee_check.check(schedule_of(terms), request))
+  rows = text.lines().filter(line => not line.is_empty()).map(line => line.words().list())
+  fee = model_fee(terms, jobs, Topic.all)
+
+  var billed = Set<Unit>(), subtotal: Usd = 0, fees = List<Usd>(), omitted = Set<Topic>()
+  for row in rows {
+    if row[0] == "Fee:" { fees.push(dollars_in(row[1])) }
+    if Work.from_name(row[0]) is some(work) and Grade.from_name(row[1]) is some(grade) {
+      billed.add(Unit { work, grade })
+      subtotal += dollars_in(row[row.size - 1])
+    }
+
+    if Topic.from_name(row[0]) is some(part) {
+      omitted.add(part)
+      without = model_fee(terms, jobs, Topic.all.filter(topic => topic != part))
+      expect row[1..].map(word => dollars_in(word)) == [without, fee - without]
+    }
+  }
+
+  expect billed == Set.of(units_to_do(jobs, Topic.all))
+  expect subtotal == model_fee(Terms { ..terms, threshold_cents: 0 }, jobs, Topic.all)
+  expect fees == [fee] and omitted == Set.of(Topic.all)
 }
