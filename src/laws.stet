@@ -1,11 +1,11 @@
 // The harms that a fee must never do, proved of the rules that the code follows. Nothing here runs.
-import ./amounts { Count }
+import ./amounts { Count, Usd }
 import ./estimate { Task }
 import ./rules {
-  billed_units, demand, fee, fee_without, fits, line_amount, needed_units, rounded, subtotal,
+  billed_units, cost, demand, fee, fee_without, fits, line_amount, needed_units, rounded, subtotal,
   workload_of,
 }
-import ./tariff { Rounding, Tariff }
+import ./tariff { Charge, Rounding, Tariff }
 
 // Two requests that differ only in exempt work cost the same, whichever parts are omitted.
 pub proof fn exempt_work_is_ignored(tariff: Tariff, tasks: [Task], others: [Task], omitted: [Int]) {
@@ -82,6 +82,14 @@ pub proof fn abandoned_work_is_ignored(tariff: Tariff, tasks: [Task], task: Task
 pub proof fn rounding_is_slight(rounding: Rounding, minutes: Count) {
   claim rounded(rounding, 0) == 0
   claim (rounded(rounding, minutes) - minutes).abs() < rounding.step_minutes
+}
+
+// An hour or a page that's priced at a dollar costs a dollar. The rules count in the units of a
+// Price and of a Usd, so this ties those to money.
+pub proof fn a_dollar_costs_a_dollar(charge: Charge) {
+  require charge.price == 1
+
+  claim Usd.units(cost(charge, if charge.work is :copying { 1 } else { 60 })) == 1
 }
 
 spec fn is_exempt(tariff: Tariff, at: Int) -> Bool {
