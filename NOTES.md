@@ -12,6 +12,20 @@ SPEC.md is silent on these. Each has the answer that the program gives today.
   waives "$25.00 or less", enter 25.01.
 - **Do free hours cover review as well as searching?** They're one allowance for all the labor that
   the category pays for, unless the schedule names the labor that they cover.
+- **Should free time go where it saves the most?** It goes by price and then by name, and rounding can
+  make that dearer. With two grades at $40/h, 2h free and whole hours billed, 10m and 2h 30m cost $40
+  or $80, by which grade's name sorts first. So the two `free_first` choices don't give the least
+  and the most that an agency could charge.
+- **Should work that's priced at $0 use up an allowance?** It does, which matters with `lowest_rate`:
+  100 PDF pages at $0 take all of 100 free pages, and 100 paper pages are then billed in full.
+- **Should a slip that still has a meaning be refused?** Two are accepted without a warning. A shared
+  search may name one part twice, where another was meant, and then that part seems to save the whole
+  search. And `free_time_covers` may name no labor that the category pays for, so no time is free.
+- **Should the report say what a shared search costs?** It only names the search's parts, even if the
+  search is exempt. In the example, dropping both email parts saves $407.50, but their rows show just
+  $90 and $30. It takes `--without` to see that.
+- **Should exempt work that's too large to total be ignored?** It's refused like any other, since the
+  bill shows its total. That takes more than 2^63 - 1 minutes or pages.
 
 ## Rules that must always hold
 1. Work that my category doesn't owe adds exactly nothing to my fee, and uses none of my allowances.

@@ -132,5 +132,6 @@ These are only tested:
 - That another program can add the library, and that records_fee.stet passes its calls on to
   `fee_check` and the report.
 - That the rules are the ones that were meant. Fees that were worked out by hand check them, and so
-  does a slow model that counts every minute and page of generated requests.
+  does a slow model that counts every minute and page of generated requests. The report's amounts
+  are compared with that model too.
 - Size. A script runs the built command on a request of 100,000 parts.
