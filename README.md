@@ -75,6 +75,12 @@ and a rate may have four decimal places. A time is text, such as `"2h"`, `"1.5h"
 Enter a shared search only under `shared_searches`, and not under its parts as well. NOTES.md has the
 choices that were made where agencies differ.
 
+The two `free_first` choices aren't the least and the most that an agency could charge. An allowance
+goes by price, then to search before review, and then by name, and isn't moved to where it would save
+most. With rounding, an agency that spends the free time in another order may reach another fee. Say
+that 2h are free, labor is rounded up to the hour, and a clerk searches for 2h 30m and a technician
+for 10m, both at $40/h. Either choice gives $80, but freeing the technician's time first gives $40.
+
 ## Using the library
 
 Add this folder to your program with `stet add DIR desk/records_fee`, where `desk` is any scope that

@@ -141,3 +141,48 @@ test "other refusals name the file at fault" with scenarios {
     expect run_command("schedule").exit_code == 2
   })
 }
+
+// Runs the command on a schedule and a request of the test's own.
+fn run_on(schedule: Str, request: Str) -> CommandResult {
+  write_file("schedule", schedule)
+  write_file("request", request)
+  run_command("schedule request")
+}
+
+// Freeing the technician's time first would come to $40, and so to nothing.
+test "free time isn't moved to save more, and a fee at the threshold is owed" with scenarios {
+  free_first = each("highest_rate", "lowest_rate")
+  schedule = `
+    {
+      "hourly_rates": {"technician": 40, "clerk": 40},
+      "round_labor": {"to": "1h", "direction": "up"},
+      "free_first": "ORDER",
+      "waive_below": 80,
+      "categories": {"other": {"pays_for": ["search"], "free_time": "2h"}}
+    }
+    `
+  request = `
+    {
+      "category": "other",
+      "parts": [{"name": "Logs", "search": {"technician": "10m", "clerk": "2h 30m"}}]
+    }
+    `
+
+  with_examples(() => {
+    expect run_on(schedule.replace("ORDER", free_first), request) == CommandResult {
+      stdout: """
+        Category: other
+
+        Work    Rate           Price  Estimated  Free  Billed  Amount
+        search  clerk       $40.00/h     2h 30m    2h      1h  $40.00
+        search  technician  $40.00/h        10m     -      1h  $40.00
+
+        Fee: $80.00
+
+        Without    Fee   Saves
+        Logs     $0.00  $80.00
+
+        """,
+    }
+  })
+}
