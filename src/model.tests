@@ -65,7 +65,8 @@ fn strike_out(edit units: List<Unit>, terms: Terms, allowance: Int, covered: [Wo
   sign = if terms.free_first is :highest_rate { -1 } else { 1 }
   units.sort_by(unit => (sign * terms.price(unit), Int(unit.work), Int(unit.grade)))
   for _ in 0..allowance {
-    if units.find_where(unit => covered.has(unit.work)) is some(at) { _ = units.remove(at) }
+    next = units.find_where(unit => covered.has(unit.work) and terms.price(unit) > 0)
+    if next is some(at) { _ = units.remove(at) }
   }
 }
 

@@ -1,12 +1,12 @@
 // What a requester can count on, proved of `check` and `narrow` themselves, for any schedule and
 // request. Nothing here runs.
-import ./entered { is_narrowed, is_sound, remains, shared_units, total_units, workload }
+import ./entered { is_narrowed, is_sound, price_of, remains, shared_units, total_units, workload }
 import ./fee_check { Omission, check, narrow }
 import ./laws
 import ./request { Request, SharedSearch }
-import ./rules
+import ./rules { rounded }
 import ./schedule { Category, Schedule }
-import ./tariff { Charge, Tariff, Work }
+import ./tariff { Charge, Line, Tariff, Work }
 
 // Work that the category doesn't pay for is never billed, and uses no allowance.
 pub proof fn exempt_work_is_never_billed(schedule: Schedule, request: Request) {
@@ -51,6 +51,71 @@ pub proof fn only_owed_totals_count(
     laws.less_work_never_costs_more(tariff, workload(tariff, one, []), workload(tariff, other, []))
     laws.less_work_never_costs_more(tariff, workload(tariff, other, []), workload(tariff, one, []))
   }
+}
+
+// Adding or removing work that's priced at $0 never changes a fee.
+pub proof fn zero_rate_work_never_changes_a_fee(schedule: Schedule, one: Request, other: Request) {
+  require one.category == other.category
+  require every work: Work {
+    every rate: Text {
+      price_of(schedule, work, rate) == 0
+        or total_units(one.parts, one.shared_searches, [], work, rate)
+          == total_units(other.parts, other.shared_searches, [], work, rate)
+    }
+  }
+
+  claim if check(schedule, one) returns first and check(schedule, other) returns second {
+    first.bill.fee == second.bill.fee
+  }
+}
+
+// Work that's priced at $0 takes no allowance and costs nothing. If the category pays for it, all
+// of it is billed.
+pub proof fn zero_rate_work_takes_no_allowance(schedule: Schedule, request: Request) {
+  claim if check(schedule, request) returns findings
+      and schedule.categories.get(request.category) is some(category)
+      and schedule.tariff_for(request.category) is some(tariff) {
+    every line in findings.bill.lines {
+      if line.charge.price == 0 {
+        work = line.charge.work
+        all = if work is :copying {
+          line.estimated
+        } else {
+          rounded(tariff.rounding, line.estimated)
+        }
+
+        line.free == 0
+          and line.amount == 0
+          and line.billed == if category.pays_for.has(work) { all } else { 0 }
+      }
+    }
+  }
+}
+
+// The free time and pages on a bill are the category's allowance, or all that its work with a price
+// can use if that's less.
+pub proof fn priced_work_gets_the_allowances(schedule: Schedule, request: Request) {
+  claim if check(schedule, request) returns findings
+      and schedule.categories.get(request.category) is some(category) {
+    lines = findings.bill.lines
+    free_units(lines, [:search, :review])
+        == min(category.free_time.minutes, priced_units(category, lines, category.free_time_covers))
+      and free_units(lines, [:copying])
+        == min(category.free_pages, priced_units(category, lines, [:copying]))
+  }
+}
+
+spec fn free_units(lines: [Line], kinds: [Work]) -> Int {
+  lines.sum(line => if kinds.has(line.charge.work) { line.free } else { 0 })
+}
+
+// How much work of these kinds would cost the requester money, if nothing were free.
+spec fn priced_units(category: Category, lines: [Line], kinds: [Work]) -> Int {
+  lines.sum(line => {
+    work = line.charge.work
+    costs_money = category.pays_for.has(work) and line.charge.price > 0
+    if kinds.has(work) and costs_money { line.estimated } else { 0 }
+  })
 }
 
 // A search costs the same however many parts it's said to serve.
