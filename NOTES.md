@@ -3,24 +3,26 @@
 ## Open questions
 SPEC.md is silent on these. Each has the answer that the program gives today.
 
-- **Should work that's priced at $0 use up an allowance?** It does, which matters with `lowest_rate`:
-  100 PDF pages at $0 take all of 100 free pages, and 100 paper pages are then billed in full.
 - **Should a shared search that names one part twice be refused?** It's accepted without a warning,
   and that part then seems to save the whole search.
 
 ## Rules that must always hold
 1. Work that my category doesn't owe adds exactly nothing to my fee, and uses none of my allowances.
 2. A shared search is charged once, and goes away only when none of its parts remains.
-3. I get my free hours and pages once for the request, and I get all that I can use.
+3. I get my free hours and pages once for the request, and all that my work with a price can use.
 4. A fee below the threshold is waived, and any other is owed in full.
 5. The price shown without a part is what the request would cost if I'd never asked for that part.
 6. Dropping a part never raises my fee.
 7. The gap that I'm shown is exactly the difference between the quote and the recomputed fee.
+8. Adding or removing work that's priced at $0 never changes my fee.
 
 ## Other rules
 - The highest rate is free first, unless the schedule says otherwise.
 - An allowance goes by price, then to search before review, and then by the rate's name. It isn't
   moved to where it would save most.
+- Work at exactly $0 takes no free time or pages, and any rate above that does. It keeps its line on
+  the bill, where all of it is billed, rounded as any labor is, for $0.00. It reads `exempt` only if
+  the category doesn't pay for that work.
 - Free time is one allowance for all the labor that it covers. It may cover none that the category
   pays for, and then no time is free.
 - Labor is rounded on the request's totals, for each kind of labor and each grade, after the free
@@ -35,7 +37,8 @@ SPEC.md is silent on these. Each has the answer that the program gives today.
 - These are refused: an unknown field, category, rate or part; two parts, or two shared searches, of
   one name; a shared search with no parts; a negative number; a time that isn't whole minutes, such
   as `1.33h`; and totals that don't fit in 64 bits. Exempt work has to be valid too.
-- Exempt work that's too large to total is refused, since the bill shows its total.
+- Exempt work that's too large to total is refused, since the bill shows its total. So is work at $0
+  that's too large to total or to round.
 - A mistake is refused even if it's in a part that's withdrawn. But only the totals of the parts that
   remain have to fit in 64 bits.
 - A part that's named twice, by a shared search or by `--without`, is counted and listed once.

@@ -72,6 +72,8 @@ and a rate may have four decimal places. A time is text, such as `"2h"`, `"1.5h"
 | **`parts`** | Each has a **`name`**, times for `search` and `review` by grade, and `pages` by kind |
 | `shared_searches` | Each has a **`name`**, the **`parts`** that it serves, and times for its **`search`** |
 
+Work at a rate of exactly $0 takes none of the free time or pages.
+
 Enter a shared search only under `shared_searches`, and not under its parts as well. NOTES.md has the
 choices that were made where agencies differ.
 
@@ -114,9 +116,11 @@ every schedule and request, it's proved that:
 - Work is exempt just when the category doesn't pay for it. Exempt work is never billed, uses no
   allowance and never changes a fee.
 - A shared search is charged once, however many parts it serves, and until none of them remains.
-- The free time and pages are given once: the category's allowance, or all that can be used if that's
-  less. They go to the work that they cover, in the order that the schedule chooses. Splitting the
-  same work among more parts doesn't change the fee.
+- The free time and pages are given once: the category's allowance, or all that work with a price can
+  use if that's less. They go to the work that they cover, in the order that the schedule chooses.
+  Splitting the same work among more parts doesn't change the fee.
+- Work that's priced at $0 takes no allowance, and is billed whole for $0.00 unless it's exempt. Two
+  requests that differ only in such work have the same fee, if both are priced.
 - A fee below the threshold is waived, and any other is owed in full.
 - Every part is listed once, with the fee that `check` gives when that part is withdrawn. The largest
   saving is first, and ties keep the request's order.

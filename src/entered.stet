@@ -5,26 +5,29 @@ import ./estimate { Task }
 import ./request { Part, Request, SharedSearch }
 import ./rules
 import ./schedule { Category, Schedule }
-import ./tariff { Charge, Liability, Tariff, Work }
+import ./tariff { Charge, Tariff, Work }
 
 // Returns none if the schedule has no such rate for this kind of work.
 pub spec fn price_of(schedule: Schedule, work: Work, rate: Text) -> Price? {
   if work is :copying { schedule.page_rates.get(rate) } else { schedule.hourly_rates.get(rate) }
 }
 
-pub spec fn is_right_liability(category: Category, work: Work, liability: Liability) -> Bool {
+// An allowance is only for work that it covers and that has a price.
+pub spec fn is_right_liability(category: Category, charge: Charge) -> Bool {
+  work = charge.work
   is_owed = category.pays_for.has(work)
-  match liability {
+  may_be_free = charge.price > 0 and (work is :copying or category.free_time_covers.has(work))
+  match charge.liability {
     :exempt => not is_owed
-    :after_free_pages => is_owed and work is :copying
-    :after_free_time => is_owed and work is not :copying and category.free_time_covers.has(work)
-    :in_full => is_owed and work is not :copying and not category.free_time_covers.has(work)
+    :after_free_pages => is_owed and may_be_free and work is :copying
+    :after_free_time => is_owed and may_be_free and work is not :copying
+    :in_full => is_owed and not may_be_free
   }
 }
 
 pub spec fn is_right_charge(schedule: Schedule, category: Category, charge: Charge) -> Bool {
   price_of(schedule, charge.work, charge.rate) == charge.price
-    and is_right_liability(category, charge.work, charge.liability)
+    and is_right_liability(category, charge)
 }
 
 pub spec fn has_charge(charges: [Charge], work: Work, rate: Text) -> Bool {

@@ -1,3 +1,5 @@
+import ./amounts { Time }
+
 const example_schedule: [u8] = embed "../examples/schedule.json"
 const example_request: [u8] = embed "../examples/request.json"
 
@@ -30,4 +32,20 @@ test "the quote is compared to the cent" {
   expect check_example("other", 441.50).verdict == :matches
   expect check_example("other", 441.51).verdict == :too_high(0.01)
   expect check_example("other", 0).verdict == :too_low(441.50)
+}
+
+test "no amount of work at $0 changes the fee, until it's too large to round" {
+  var schedule = Schedule { ..Schedule.from_json(example_schedule), free_first: :lowest_rate }
+  schedule.hourly_rates["intern"] = 0
+  schedule.page_rates["pdf"] = 0
+  var request = Request.from_json(example_request)
+  fee = check(schedule, request).bill.fee
+
+  most = Int.max_value()
+  request.parts[0].pages["pdf"] = most
+  request.parts[0].search["intern"] = Time { minutes: most - most % 15 }
+  expect check(schedule, request).bill.fee == fee
+
+  request.parts[0].search["intern"] = Time { minutes: most }
+  expect check(schedule, request) fails TooLarge {}
 }

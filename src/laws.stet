@@ -25,6 +25,31 @@ pub proof fn exempt_work_is_ignored(tariff: Tariff, tasks: [Task], others: [Task
   less_work_never_costs_more(tariff, theirs, ours)
 }
 
+// Work at $0 that draws on no allowance doesn't affect the fee, however much of it there is.
+pub proof fn zero_rate_work_is_ignored(tariff: Tariff, ours: [Int], theirs: [Int]) {
+  require ours.size == theirs.size == tariff.charges.size
+  require every at, units in ours { units >= 0 and theirs[at] >= 0 }
+  require every at, charge in tariff.charges {
+    ours[at] == theirs[at] or (charge.price == 0 and charge.liability is :exempt | :in_full)
+  }
+
+  claim fee(tariff, ours) == fee(tariff, theirs)
+
+  prove every at in 0..ours.size {
+    line_amount(tariff, ours, at) == line_amount(tariff, theirs, at)
+  } by {
+    // Each charge finds as much of its allowance left in both workloads.
+    spec charge = tariff.charges[at]
+    prove charge.liability is :exempt | :in_full
+      or demand(tariff, ours, charge.liability, at) == demand(tariff, theirs, charge.liability, at)
+    prove charge.price == 0 or ours[at] == theirs[at]
+    prove charge.price == 0
+      or rules.free_units(tariff, ours, at) == rules.free_units(tariff, theirs, at)
+    prove charge.price == 0 or billed_units(tariff, ours, at) == billed_units(tariff, theirs, at)
+    prove charge.price > 0 or line_amount(tariff, ours, at) == 0 == line_amount(tariff, theirs, at)
+  }
+}
+
 // Narrowing a request never raises its fee, whatever the rounding, the allowances and the
 // threshold.
 pub proof fn omitting_never_costs_more(

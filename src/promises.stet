@@ -67,6 +67,10 @@ pub proof fn zero_rate_work_never_changes_a_fee(schedule: Schedule, one: Request
   claim if check(schedule, one) returns first and check(schedule, other) returns second {
     first.bill.fee == second.bill.fee
   }
+
+  if schedule.tariff_for(one.category) is some(tariff) {
+    laws.zero_rate_work_is_ignored(tariff, workload(tariff, one, []), workload(tariff, other, []))
+  }
 }
 
 // Work that's priced at $0 takes no allowance and costs nothing. If the category pays for it, all
@@ -90,6 +94,15 @@ pub proof fn zero_rate_work_takes_no_allowance(schedule: Schedule, request: Requ
       }
     }
   }
+
+  if check(schedule, request) returns findings
+      and schedule.tariff_for(request.category) is some(tariff) {
+    prove every at, line in findings.bill.lines {
+      rules.is_right_line(tariff, workload(tariff, request, []), at, line)
+        and line.charge == tariff.charges[at]
+        and (line.charge.price > 0 or (line.free == 0 and line.amount == 0))
+    }
+  }
 }
 
 // The free time and pages on a bill are the category's allowance, or all that its work with a price
@@ -102,6 +115,37 @@ pub proof fn priced_work_gets_the_allowances(schedule: Schedule, request: Reques
         == min(category.free_time.minutes, priced_units(category, lines, category.free_time_covers))
       and free_units(lines, [:copying])
         == min(category.free_pages, priced_units(category, lines, [:copying]))
+  }
+
+  if check(schedule, request) returns findings
+      and schedule.categories.get(request.category) is some(category)
+      and schedule.tariff_for(request.category) is some(tariff) {
+    allowances_follow_prices(category, tariff, workload(tariff, request, []), findings.bill.lines)
+  }
+}
+
+proof fn allowances_follow_prices(
+  category: Category,
+  tariff: Tariff,
+  totals: [Int],
+  lines: [Line],
+) {
+  require lines.size == totals.size == tariff.charges.size
+  require every at, line in lines { rules.is_right_line(tariff, totals, at, line) }
+  require every charge in tariff.charges { entered.is_right_liability(category, charge) }
+
+  claim free_units(lines, [:search, :review]) == rules.given_free(lines, :after_free_time)
+  claim free_units(lines, [:copying]) == rules.given_free(lines, :after_free_pages)
+  claim priced_units(category, lines, category.free_time_covers)
+    == rules.demand(tariff, totals, :after_free_time, totals.size)
+  claim priced_units(category, lines, [:copying])
+    == rules.demand(tariff, totals, :after_free_pages, totals.size)
+
+  prove every at, line in lines {
+    line.charge == tariff.charges[at]
+      and line.estimated == totals[at]
+      and entered.is_right_liability(category, line.charge)
+      and (line.charge.liability is :after_free_time | :after_free_pages or line.free == 0)
   }
 }
 

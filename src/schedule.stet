@@ -71,11 +71,17 @@ fn Schedule.charges_for(self, category: Category, work: Work) -> List<Charge> {
   claim entered.has_no_repeats(result)
 
   rates = if work.is_labor { @hourly_rates } else { @page_rates }
-  rates.map((rate, price) => Charge { work, rate, price, liability: category.liability_for(work) })
+  rates.map((rate, price) => Charge {
+    work,
+    rate,
+    price,
+    liability: category.liability_for(work, price),
+  })
 }
 
-fn Category.liability_for(self, work: Work) -> Liability {
+fn Category.liability_for(self, work: Work, price: Price) -> Liability {
   if not @pays_for.has(work) { return :exempt }
+  if price == 0 { return :in_full }  // An allowance is kept for work that costs money.
   if not work.is_labor { return :after_free_pages }
   if @free_time_covers.has(work) { :after_free_time } else { :in_full }
 }
