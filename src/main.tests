@@ -321,3 +321,58 @@ test "labor at $0 takes no free time, and is rounded or exempt like any other" w
     }
   })
 }
+
+test "a search that names a part twice is refused, even if that part is withdrawn" with scenarios {
+  (parts, options, repeated) = each(
+    (`["Mayor's email", "Mayor's email"]`, "", "Mayor's email"),
+    (`["Mayor's email", "Mayor's email"]`, `--without "Mayor's email"`, "Mayor's email"),
+    (
+      `["Deputy's email", "Mayor's email", "Deputy's email", "Deputy's email"]`,
+      `--without "Deputy's email"`,
+      "Deputy's email",
+    ),
+  )
+
+  with_examples(() => {
+    write_file("request", example_request.replace(`["Mayor's email", "Deputy's email"]`, parts))
+    expect run_command("schedule request {options}")
+      == refusal(1, "request: the search \"Mail archive\" names \"{repeated}\" twice")
+  })
+}
+
+test "two searches may name one part, and --without may name it twice" with scenarios {
+  second = `
+    "7.5h"}
+    },
+    {"name": "Clerk's files", "parts": ["Mayor's email", "Contracts"], "search": {"clerical": "50m"}
+    `
+
+  with_examples(() => {
+    write_file("request", example_request.replace(`"7.5h"}`, second))
+    result = run_command(`schedule request --without "Deputy's email" --without "Deputy's email"`)
+    expect result == CommandResult {
+      stdout: """
+        Category: other
+        Withdrawn: Deputy's email
+
+        Work     Rate               Price  Estimated  Free  Billed   Amount
+        search   professional    $45.00/h     7h 30m    2h  5h 30m  $247.50
+        search   clerical        $20.00/h         4h     -      4h   $80.00
+        review   attorney        $80.00/h         9h     -  exempt    $0.00
+        copying  color         $0.50/page         40    40       0    $0.00
+        copying  paper         $0.10/page      1,050    60     990   $99.00
+
+        Fee: $426.50
+
+        Without            Fee    Saves
+        Mayor's email   $49.00  $377.50
+        Contracts      $347.50   $79.00
+
+        Shared search  Goes only without all of
+        Mail archive   Mayor's email
+        Clerk's files  Mayor's email; Contracts
+
+        """,
+    }
+  })
+}
