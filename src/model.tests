@@ -165,6 +165,31 @@ test "a narrowed request matches the model" (terms: Terms, jobs: List<Job>, gone
     == model_fee(terms, jobs, Topic.all.filter(topic => not gone.has(topic)))
 }
 
+test "a search is refused just when it names a part twice" (
+  terms: Terms,
+  first: Topic,
+  others: List<Topic>,
+  gone: List<Topic>,
+) {
+  names = ([first] + others).map(topic => Text(topic.name))
+  var request = request_of([:common(first, [], :a, 1)])
+  request.shared_searches.push(SharedSearch { name: "ours", parts: names, search: Map() })
+  repeated = names.filter(name => names.count(other => other == name) > 1)
+
+  schedule = schedule_of(terms)
+  withdrawn = gone.map(topic => Text(topic.name))
+  is_narrowed = each(false, true)
+  _ = fee_check.check(
+    schedule,
+    if is_narrowed { fee_check.narrow(schedule, request, withdrawn) } else { request },
+  ) catch e {
+    expect repeated.any(name => "{e}" == "the search \"ours\" names \"{name}\" twice")
+    return
+  }
+
+  expect repeated.is_empty()
+}
+
 fn dollars_in(word: Str) -> Usd {
   Usd.read(word.trim_prefix("$").replace(",", "")) else panic("the report has dollars there")
 }

@@ -3,7 +3,7 @@
 import ./entered { is_narrowed, is_sound, price_of, remains, shared_units, total_units, workload }
 import ./fee_check { Omission, check, narrow }
 import ./laws
-import ./request { Request, SharedSearch }
+import ./request { Mistake, Request, SharedSearch }
 import ./rules { rounded }
 import ./schedule { Category, Schedule }
 import ./tariff { Charge, Line, Tariff, Work }
@@ -187,6 +187,23 @@ pub proof fn a_search_is_charged_once(
     prove remains(request.shared_searches[at], []) and remains(other.shared_searches[at], [])
     only_owed_totals_count(schedule, category, request, other)
   }
+}
+
+// A request is never priced if one of its shared searches names a part twice, and withdrawing that
+// part doesn't get it past the check.
+pub proof fn a_part_named_twice_is_refused(
+  schedule: Schedule,
+  request: Request,
+  shared: SharedSearch,
+  first: Size,
+  second: Size,
+  withdrawn: [Text],
+) {
+  require request.shared_searches.has(shared)
+  require first < second < shared.parts.size, shared.parts[first] == shared.parts[second]
+
+  claim check(schedule, request) fails Mistake
+  claim narrow(schedule, request, withdrawn) fails Mistake
 }
 
 // Nobody is asked for a fee that's below the threshold, and a bill is called waived just when it
