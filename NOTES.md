@@ -1,10 +1,7 @@
 # Notes
 
 ## Open questions
-SPEC.md is silent on these. Each has the answer that the program gives today.
-
-- **Should a shared search that names one part twice be refused?** It's accepted without a warning,
-  and that part then seems to save the whole search.
+None.
 
 ## Rules that must always hold
 1. Work that my category doesn't owe adds exactly nothing to my fee, and uses none of my allowances.
@@ -15,6 +12,7 @@ SPEC.md is silent on these. Each has the answer that the program gives today.
 6. Dropping a part never raises my fee.
 7. The gap that I'm shown is exactly the difference between the quote and the recomputed fee.
 8. Adding or removing work that's priced at $0 never changes my fee.
+9. A request is never priced if one of its shared searches names a part twice.
 
 ## Other rules
 - The highest rate is free first, unless the schedule says otherwise.
@@ -41,7 +39,10 @@ SPEC.md is silent on these. Each has the answer that the program gives today.
   that's too large to total or to round.
 - A mistake is refused even if it's in a part that's withdrawn. But only the totals of the parts that
   remain have to fit in 64 bits.
-- A part that's named twice, by a shared search or by `--without`, is counted and listed once.
+- A shared search that names a part more than once is refused for naming it "twice". Different
+  searches may name the same part.
+- A part that `--without` names twice is withdrawn and listed once.
+- A request with several mistakes may be refused for any of them.
 - The report names a shared search's parts, and doesn't price the search. That's for a later ticket.
 - In a shared search's list of parts, a name that has a semicolon or opens with a quote is printed in
   quotes, with its own quotes doubled.

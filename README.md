@@ -108,8 +108,8 @@ returns. src/entered.stet says what those records mean, and src/rules.stet says 
 every schedule and request, it's proved that:
 
 - A request is refused as a mistake just when it has an unknown category, rate or part, two parts or
-  two shared searches of one name, or a shared search with no parts. Any other is priced, unless a
-  total of minutes, pages or cents doesn't fit in 64 bits.
+  two shared searches of one name, or a shared search that names no parts or names one twice. Any
+  other is priced, unless a total of minutes, pages or cents doesn't fit in 64 bits.
 - The bill has one line for each kind of work at each of the schedule's rates, with the schedule's
   price and all the work that was entered for it. The lines, their rounding and the fee are what the
   rules say, to the cent.

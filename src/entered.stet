@@ -110,6 +110,7 @@ pub spec fn has_part(parts: [Part], name: Text) -> Bool {
 
 pub spec fn is_sound_search(charges: [Charge], parts: [Part], shared: SharedSearch) -> Bool {
   not shared.parts.is_empty()
+    and shared.parts.all_distinct(name => name)
     and (every name in shared.parts { has_part(parts, name) })
     and every rate, _ in shared.search { has_charge(charges, :search, rate) }
 }

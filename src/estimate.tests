@@ -14,7 +14,7 @@ test "a shared search is charged once, and outlasts any one of its parts" {
   expect estimate.fees_without == [120, 127, 107]
 }
 
-test "a search that names one part twice goes with that part" {
+test "a task that lists one part twice goes with that part" {
   estimate = price(by_the_minute(), [search(100, [1, 1])], 2)
   expect estimate.bill.fee == 100
   expect estimate.fees_without == [100, 0]

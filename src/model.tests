@@ -137,7 +137,7 @@ fn request_of(jobs: [Job]) -> Request {
       }
       :common(first, others, grade, count) => request.shared_searches.push(SharedSearch {
         name: "search {at}",
-        parts: ([first] + others).map(topic => Text(topic.name)),
+        parts: Set.of([first] + others).map(topic => Text(topic.name)),
         search: Map.of_pairs([(Text(grade.name), Time { minutes: count })]),
       })
     }

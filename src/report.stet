@@ -81,7 +81,7 @@ fn shared_search_table(searches: [SharedSearch]) -> Text {
   )
 }
 
-fn part_list(names: [Text]) -> Text { Set.of(names).map(name => listed_name(name)).join("; ") }
+fn part_list(names: [Text]) -> Text { names.map(name => listed_name(name)).join("; ") }
 
 // A name that could pass for several, or for a quoted one, is quoted as in CSV.
 fn listed_name(name: Str) -> Text {

@@ -37,6 +37,7 @@ pub type Mistake =
   | unknown_rate(owner: Text, work: Work, rate: Text)
   | unknown_part(search: Text, part: Text)
   | search_without_parts(search: Text)
+  | part_named_twice(search: Text, part: Text)
   | repeated_part(name: Text)
   | repeated_search(name: Text)
 
@@ -50,6 +51,7 @@ pub Mistake is Shown {
       }
       :unknown_part(search, part) => "the search \"{search}\" names \"{part}\", which isn't a part"
       :search_without_parts(search) => "the search \"{search}\" names no parts"
+      :part_named_twice(search, part) => "the search \"{search}\" names \"{part}\" twice"
       :repeated_part(name) => "two parts are named \"{name}\""
       :repeated_search(name) => "two shared searches are named \"{name}\""
     }
@@ -137,11 +139,26 @@ internal fn Request.tasks(self, charges: [Charge]) -> List<Task> {
     // A search that was entered twice would be charged twice.
     if search_names.has(shared.name) { fail Mistake.repeated_search(shared.name) }
     search_names.add(shared.name)
+    shared.refuse_repeats()
     parts = shared.find_parts(part_positions)
     index.add_labor(edit tasks, shared.name, :search, shared.search, parts)
   }
 
   tasks
+}
+
+// A name that's repeated was likely meant to be another part's. Without that one, the repeated part
+// could seem to save the whole search.
+fn SharedSearch.refuse_repeats(self) {
+  claim succeeds == @parts.all_distinct(name => name)
+
+  var named = Set<Str>()
+  for at, part in @parts {
+    invariant @parts[..at].all_distinct(name => name)
+    invariant every name: Text { named.has(name) == @parts[..at].has(name) }
+
+    if not named.add(part) { fail Mistake.part_named_twice(@name, part) }
+  }
 }
 
 fn SharedSearch.find_parts(self, positions: Map<Text, Size>) -> List<Size> {

@@ -50,6 +50,10 @@ test "a caller can tell each refusal from the others" {
   expect records_fee.narrow(schedule(), stranger, ["Logs"]) fails Mistake.unknown_category(
     "student"
   )
+
+  var slip = request()
+  slip.shared_searches[0].parts.push("Logs")
+  expect records_fee.check(schedule(), slip) fails Mistake.part_named_twice("Archive", "Logs")
   expect records_fee.narrow(schedule(), request(), ["Calls"]) fails NoSuchPart { name: "Calls" }
   expect records_fee.check(schedule(), request(Int.max_value())) fails TooLarge {}
   expect Request.from_json("[]") fails json.Error { .. }

@@ -35,3 +35,16 @@ grep -qxF 'Fee: $399,868.00' report
 # Withdrawing the first two parts saves their own $4, and the $2 search that only they shared.
 "$PROGRAM" schedule.json request.json --without p0 --without p1 > report
 grep -qxF 'Fee: $399,862.00' report
+
+# One more search names every part, and then the first again.
+awk '/^]}$/ {
+  printf ",{\"name\": \"all\", \"search\": {}, \"parts\": ["
+  for (n = 0; n < 100000; n++) printf "\"p%d\", ", n
+  print "\"p0\"]}"
+} { print }' request.json > repeated.json
+
+status=0
+"$PROGRAM" schedule.json repeated.json > report 2> errors || status=$?
+[ "$status" = 1 ]
+[ ! -s report ]
+grep -qxF 'fee-check: repeated.json: the search "all" names "p0" twice' errors
