@@ -38,15 +38,12 @@ pub proof fn zero_rate_work_is_ignored(tariff: Tariff, ours: [Int], theirs: [Int
   prove every at in 0..ours.size {
     line_amount(tariff, ours, at) == line_amount(tariff, theirs, at)
   } by {
-    // Each charge finds as much of its allowance left in both workloads.
     spec charge = tariff.charges[at]
+    prove charge.price == 0 or ours[at] == theirs[at]
+
+    // Each charge finds as much of its allowance left in both workloads.
     prove charge.liability is :exempt | :in_full
       or demand(tariff, ours, charge.liability, at) == demand(tariff, theirs, charge.liability, at)
-    prove charge.price == 0 or ours[at] == theirs[at]
-    prove charge.price == 0
-      or rules.free_units(tariff, ours, at) == rules.free_units(tariff, theirs, at)
-    prove charge.price == 0 or billed_units(tariff, ours, at) == billed_units(tariff, theirs, at)
-    prove charge.price > 0 or line_amount(tariff, ours, at) == 0 == line_amount(tariff, theirs, at)
   }
 }
 
@@ -160,6 +157,7 @@ pub proof fn less_work_fits(tariff: Tariff, less: [Int], more: [Int]) {
   prove every at in 0..less.size {
     billed_units(tariff, less, at) <= billed_units(tariff, more, at)
   } by {
+    // Each line has no more work than before, and finds no less of its allowance left.
     no_line_costs_more(tariff, less, more, at)
   }
 }

@@ -154,7 +154,6 @@ fn SharedSearch.refuse_repeats(self) {
 
   var named = Set<Str>()
   for at, part in @parts {
-    invariant @parts[..at].all_distinct(name => name)
     invariant every name: Text { named.has(name) == @parts[..at].has(name) }
 
     if not named.add(part) { fail Mistake.part_named_twice(@name, part) }
