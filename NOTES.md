@@ -13,6 +13,10 @@ None.
 7. The gap that I'm shown is exactly the difference between the quote and the recomputed fee.
 8. Adding or removing work that's priced at $0 never changes my fee.
 9. A request is never priced if one of its shared searches names a part twice.
+10. A plan never costs more than my budget, and never drops a part that I said to keep.
+11. No other choice within those limits keeps more worth, and I'm told that there's no plan only if
+    there's none.
+12. Each fee shown for a plan or a shared search is just what withdrawing those parts would give.
 
 ## Other rules
 - The highest rate is free first, unless the schedule says otherwise.
@@ -29,7 +33,7 @@ None.
 - Each line of the bill, which is one kind of work at one rate, is rounded to the nearest cent, and
   half a cent up. The threshold is tested on the sum of those lines.
 - Rounding labor to the `nearest` step takes half a step up.
-- Parts that save the same are listed in the request's order.
+- Parts that save the same are listed in the request's order, and so are shared searches.
 - A narrowed request (`--without`) isn't compared with the quote, which was for the whole request.
 - Names have to match exactly, in case and spacing.
 - These are refused: an unknown field, category, rate or part; two parts, or two shared searches, of
@@ -43,6 +47,18 @@ None.
   searches may name the same part.
 - A part that `--without` names twice is withdrawn and listed once.
 - A request with several mistakes may be refused for any of them.
-- The report names a shared search's parts, and doesn't price the search. That's for a later ticket.
+- A shared search is priced with all of its remaining parts withdrawn, so their own work goes too,
+  and so does any other search that only they need.
 - In a shared search's list of parts, a name that has a semicolon or opens with a quote is printed in
   quotes, with its own quotes doubled.
+- A part's `worth` is a whole number from 1 to 100, and never changes a fee. Any other value is a
+  mistake, even without `--budget`.
+- Of the plans that keep the most worth, the one with the lowest fee is chosen. If two still tie, it's
+  the one that keeps the first part, in the request's order, on which they differ.
+- A plan neither counts nor lists the parts that `--without` withdrew.
+- A budget is digits, with one or two more after any point. So `007` and `99.5` are budgets, and `.5`,
+  `5.`, `1.500` and `1,000` aren't. The largest is 92233720368547758.07.
+- `--keep` may name a part twice. It's refused for a part that's unknown or withdrawn, and is a wrong
+  option without `--budget`.
+- A plan is refused if more than 20 parts are neither withdrawn nor kept, whatever the budget. It's
+  also refused if the request is too large to total, even if dropping a part would mend that.
