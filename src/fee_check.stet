@@ -87,7 +87,7 @@ fn findings_for(request: Request, tariff: Tariff, tasks: [Task]) -> Findings {
     prove entered.are_same_parts(request, [at], [part.name])
     prove rules.workload_of(tariff, tasks, [at]) == entered.workload(tariff, request, [part.name])
     proof laws.omitting_never_costs_more(tariff, tasks, [], [at])
-    without = priced.fees_without[at]
+    without = priced.fee_without([at])
     omissions.push(Omission { part: part.name, fee: without, saving: fee - without })
   }
 
