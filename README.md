@@ -30,12 +30,13 @@ Mayor's email   $351.50  $90.00
 Contracts       $357.50  $84.00
 Deputy's email  $411.50  $30.00
 
-Shared search  Goes only without all of
-Mail archive   Mayor's email; Deputy's email
+Shared search  Fee without    Saves  Goes only without all of
+Mail archive        $34.00  $407.50  Mayor's email; Deputy's email
 ```
 
 The savings needn't add up to the fee. Here neither email part saves the search of the mail archive,
-since the other still needs it. Withdrawing both leaves a fee of $34.00:
+since the other still needs it. So the last table gives the fee without all of a search's parts, which
+is what withdrawing them leaves:
 
     tmp/fee-check examples/schedule.json examples/request.json \
       --without "Mayor's email" --without "Deputy's email"

@@ -30,6 +30,7 @@ pub type SharedSearch = request.SharedSearch
 pub type Findings = fee_check.Findings
 pub type Verdict = fee_check.Verdict
 pub type Omission = fee_check.Omission
+pub type SearchOmission = fee_check.SearchOmission
 pub type Bill = tariff.Bill
 pub type Line = tariff.Line
 pub type Charge = tariff.Charge
@@ -39,7 +40,8 @@ pub type Mistake = request.Mistake
 pub type NoSuchPart = request.NoSuchPart
 pub type TooLarge = amounts.TooLarge
 
-// Prices the request, compares that with its quote, and prices it with each part omitted.
+// Prices the request, compares that with its quote, and prices it without each part and each
+// shared search.
 pub fn check(terms: Schedule, asked: Request) -> Findings fails Mistake | TooLarge {
   fee_check.check(terms, asked)
 }

@@ -1,18 +1,19 @@
 // The library's core. `check` recomputes an agency's fee for a records request, compares it
-// with the agency's quote, and prices the request with each part omitted.
+// with the agency's quote, and prices the request without each part and each shared search.
 import ./amounts { Amount, TooLarge }
 import ./entered
-import ./estimate { Task }
+import ./estimate { Estimate, Task }
 import ./laws
-import ./request { Mistake, NoSuchPart, Request }
+import ./request { Mistake, NoSuchPart, Request, SharedSearch }
 import ./rules
 import ./schedule { Schedule }
 import ./tariff { Bill, Tariff }
 
 pub data Findings {
   bill: Bill,
-  verdict: Verdict?,          // none if there's no quote
-  omissions: List<Omission>,  // one for each part, with the largest saving first
+  verdict: Verdict?,                       // none if there's no quote
+  omissions: List<Omission>,               // one for each part, with the largest saving first
+  search_omissions: List<SearchOmission>,  // the same, for each shared search
 }
 
 // How the agency's quote compares with the recomputed fee.
@@ -21,6 +22,10 @@ pub type Verdict = matches | too_high(by: Amount) | too_low(by: Amount)
 // What the request costs without one part. The savings needn't add up to the fee, since searches,
 // allowances and the threshold are shared.
 pub data Omission { part: Text, fee: Amount, saving: Amount }
+
+// What the request costs without all of a shared search's parts. Their own work goes too, and so
+// does any other search that only they need.
+pub data SearchOmission { search: Text, parts: List<Text>, fee: Amount, saving: Amount }
 
 // Fails with a Mistake, or with TooLarge.
 pub fn check(schedule: Schedule, request: Request) -> Findings {
@@ -96,7 +101,23 @@ fn findings_for(request: Request, tariff: Tariff, tasks: [Task]) -> Findings {
     bill: priced.bill,
     verdict: request.quote.map(quote => compare(quote, fee)),
     omissions,
+    search_omissions: omit_searches(request, priced),
   }
+}
+
+fn omit_searches(request: Request, priced: Estimate) -> List<SearchOmission> {
+  claim succeeds and are_right_search_omissions(priced.tariff, request, priced.bill.fee, result)
+
+  positions = request.part_positions()
+  var omissions = List<SearchOmission>()
+  for shared in request.shared_searches {
+    fee = priced.fee_without(shared.find_parts(positions))
+    saving = priced.bill.fee - fee
+    omissions.push(SearchOmission { search: shared.name, parts: shared.parts, fee, saving })
+  }
+
+  omissions.sort_by(omission => omission.fee)
+  omissions
 }
 
 pub spec fn are_right_findings(tariff: Tariff, request: Request, findings: Findings) -> Bool {
@@ -107,9 +128,10 @@ pub spec fn are_right_findings(tariff: Tariff, request: Request, findings: Findi
     and is_right_verdict(findings.verdict, request.quote, bill.fee)
     and lists_every_part(request, omissions)
     and (every omission in omissions { is_right_omission(tariff, request, bill.fee, omission) })
-    and every at in 1..omissions.size {
+    and (every at in 1..omissions.size {
       is_ranked_before(request, omissions[at - 1], omissions[at])
-    }
+    })
+    and are_right_search_omissions(tariff, request, bill.fee, findings.search_omissions)
 }
 
 spec fn lists_every_part(request: Request, omissions: [Omission]) -> Bool {
@@ -135,6 +157,44 @@ spec fn is_ranked_before(request: Request, first: Omission, second: Omission) ->
   if first.saving != second.saving { return first.saving > second.saving }
   every at, part in request.parts {
     part.name != first.part or not entered.has_part(request.parts[..at], second.part)
+  }
+}
+
+// Each shared search is listed once, with the fee without all of its parts. They're ranked as the
+// parts are.
+spec fn are_right_search_omissions(
+  tariff: Tariff,
+  request: Request,
+  fee: Amount,
+  omissions: [SearchOmission],
+) -> Bool {
+  searches = request.shared_searches
+  omissions.size == searches.size
+    and (every shared in searches {
+      any omission in omissions { is_for(omission, shared) }
+    })
+    and (every omission in omissions {
+      (any shared in searches { is_for(omission, shared) })
+        and omission.fee.units == entered.fee_without(tariff, request, omission.parts)
+        and omission.fee + omission.saving == fee
+    })
+    and every at in 1..omissions.size {
+      is_search_ranked_before(searches, omissions[at - 1], omissions[at])
+    }
+}
+
+spec fn is_for(omission: SearchOmission, shared: SharedSearch) -> Bool {
+  omission.search == shared.name and omission.parts == shared.parts
+}
+
+spec fn is_search_ranked_before(
+  searches: [SharedSearch],
+  first: SearchOmission,
+  second: SearchOmission,
+) -> Bool {
+  if first.saving != second.saving { return first.saving > second.saving }
+  every at, shared in searches {
+    shared.name != first.search or every earlier in searches[..at] { earlier.name != second.search }
   }
 }
 

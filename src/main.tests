@@ -27,8 +27,8 @@ const example_report = """
   Contracts       $357.50  $84.00
   Deputy's email  $411.50  $30.00
 
-  Shared search  Goes only without all of
-  Mail archive   Mayor's email; Deputy's email
+  Shared search  Fee without    Saves  Goes only without all of
+  Mail archive        $34.00  $407.50  Mayor's email; Deputy's email
 
   """
 
@@ -88,8 +88,8 @@ test "a shared search is still charged when one of its parts is withdrawn" with 
       Deputy's email   $34.00  $317.50
       Contracts       $267.50   $84.00
 
-      Shared search  Goes only without all of
-      Mail archive   Deputy's email
+      Shared search  Fee without    Saves  Goes only without all of
+      Mail archive        $34.00  $317.50  Deputy's email
 
       """)
   })
@@ -368,9 +368,63 @@ test "two searches may name one part, and --without may name it twice" with scen
         Mayor's email   $49.00  $377.50
         Contracts      $347.50   $79.00
 
-        Shared search  Goes only without all of
-        Mail archive   Mayor's email
-        Clerk's files  Mayor's email; Contracts
+        Shared search  Fee without    Saves  Goes only without all of
+        Clerk's files        $0.00  $426.50  Mayor's email; Contracts
+        Mail archive        $49.00  $377.50  Mayor's email
+
+        """,
+    }
+  })
+}
+
+const plain_schedule = `
+  {
+    "hourly_rates": {"clerk": 20, "IT": 80},
+    "page_rates": {"paper": 0.1},
+    "categories": {"other": {"pays_for": ["search", "copying"]}}
+  }
+  `
+
+test "a search's saving includes any other search that only its parts need" with scenarios {
+  request = `
+    {
+      "category": "other",
+      "parts": [
+        {"name": "Email", "pages": {"paper": 100}},
+        {"name": "Texts", "pages": {"paper": 200}},
+        {"name": "Chats", "pages": {"paper": 300}},
+        {"name": "Permits", "search": {"clerk": "3h"}}
+      ],
+      "shared_searches": [
+        {"name": "Phones", "parts": ["Texts", "Chats"], "search": {"IT": "2h"}},
+        {"name": "Servers", "parts": ["Email", "Texts", "Chats"], "search": {"IT": "40h"}},
+        {"name": "Basement", "parts": ["Email", "Permits"], "search": {"clerk": "1h"}}
+      ]
+    }
+    `
+
+  with_examples(() => {
+    expect run_on(plain_schedule, request) == CommandResult {
+      stdout: """
+        Category: other
+
+        Work     Rate        Price  Estimated  Free  Billed     Amount
+        search   IT       $80.00/h        42h     -     42h  $3,360.00
+        search   clerk    $20.00/h         4h     -      4h     $80.00
+        copying  paper  $0.10/page        600     -     600     $60.00
+
+        Fee: $3,500.00
+
+        Without        Fee   Saves
+        Permits  $3,440.00  $60.00
+        Chats    $3,470.00  $30.00
+        Texts    $3,480.00  $20.00
+        Email    $3,490.00  $10.00
+
+        Shared search  Fee without      Saves  Goes only without all of
+        Servers             $80.00  $3,420.00  Email; Texts; Chats
+        Phones           $3,290.00    $210.00  Texts; Chats
+        Basement         $3,410.00     $90.00  Email; Permits
 
         """,
     }

@@ -158,6 +158,18 @@ test "the fee and each omission match the model" (terms: Terms, jobs: List<Job>)
   expect findings.omissions == expected.sorted_by(omission => -omission.saving.units)
 }
 
+test "each shared search's fee matches the model" (terms: Terms, jobs: List<Job>) {
+  request = request_of(jobs)
+  whole = model_fee(terms, jobs, Topic.all)
+  expected = request.shared_searches.map(shared => {
+    fee = model_fee(terms, jobs, Topic.all.filter(topic => not shared.parts.has(topic.name)))
+    fee_check.SearchOmission { search: shared.name, parts: shared.parts, fee, saving: whole - fee }
+  })
+
+  expect fee_check.check(schedule_of(terms), request).search_omissions
+    == expected.sorted_by(omission => -omission.saving.units)
+}
+
 test "a narrowed request matches the model" (terms: Terms, jobs: List<Job>, gone: List<Topic>) {
   narrowed =
     fee_check.narrow(schedule_of(terms), request_of(jobs), gone.map(topic => Text(topic.name)))

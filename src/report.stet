@@ -2,8 +2,8 @@
 import printf { replace_control_chars }
 import unicode
 import ./amounts { Amount, Count, Time }
-import ./fee_check { Findings, Omission, Verdict }
-import ./request { Request, SharedSearch }
+import ./fee_check { Findings, Omission, SearchOmission, Verdict }
+import ./request { Request }
 import ./tariff { Bill, Charge, Line }
 
 // `withdrawn` names any parts that were taken out of the request before it was checked.
@@ -13,7 +13,7 @@ pub fn text(request: Request, findings: Findings, withdrawn: [Text] = []) -> Tex
     bill_table(findings.bill),
     fee_line(findings.bill) + quote_line(request.quote, findings.verdict),
     omission_table(findings.omissions),
-    shared_search_table(request.shared_searches),
+    shared_search_table(findings.search_omissions),
   ]
 
   sections.filter(section => not section.is_empty()).join("\n")
@@ -73,11 +73,16 @@ fn omission_table(omissions: [Omission]) -> Text {
 }
 
 // A shared search is in no one part's saving, so this says what it would take to be rid of it.
-fn shared_search_table(searches: [SharedSearch]) -> Text {
+fn shared_search_table(omissions: [SearchOmission]) -> Text {
   titled_table(
-    ["Shared search", "Goes only without all of"],
-    searches.map(shared => [shared.name, part_list(shared.parts)]),
-    [],
+    ["Shared search", "Fee without", "Saves", "Goes only without all of"],
+    omissions.map(omission => [
+      omission.search,
+      dollars(omission.fee),
+      dollars(omission.saving),
+      part_list(omission.parts),
+    ]),
+    [:left, :right, :right, :left],
   )
 }
 

@@ -1,6 +1,6 @@
 import ./amounts { Price }
 import ./fee_check
-import ./request { Part }
+import ./request { Part, SharedSearch }
 import ./schedule { Category, Schedule }
 
 const example_schedule: [u8] = embed "../examples/schedule.json"
@@ -76,7 +76,7 @@ fn list_for_search(names: List<Text>) -> Text {
   }
 
   row = report_on(request).lines().last() else panic("a report has lines")
-  row.trim_prefix("Shared server  ")
+  row.trim_prefix("Shared server        $0.00  $0.00  ")
 }
 
 test "a name with a semicolon can't pass for two of a search's parts" {

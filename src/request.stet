@@ -147,6 +147,16 @@ internal fn Request.tasks(self, charges: [Charge]) -> List<Task> {
   tasks
 }
 
+// Where each part is in the request, by its name.
+internal fn Request.part_positions(self) -> Map<Text, Size> {
+  claim every name, at in result { at < @parts.size and @parts[at].name == name }
+  claim every part in @parts { result.has(part.name) }
+
+  var positions = Map<Text, Size>()
+  for at, part in @parts { positions[part.name] = at }
+  positions
+}
+
 // A name that's repeated was likely meant to be another part's. Without that one, the repeated part
 // could seem to save the whole search.
 fn SharedSearch.refuse_repeats(self) {
@@ -160,7 +170,7 @@ fn SharedSearch.refuse_repeats(self) {
   }
 }
 
-fn SharedSearch.find_parts(self, positions: Map<Text, Size>) -> List<Size> {
+internal fn SharedSearch.find_parts(self, positions: Map<Text, Size>) -> List<Size> {
   claim succeeds == (not @parts.is_empty() and every name in @parts { positions.has(name) })
   claim if succeeds {
     result.size == @parts.size and every at, name in @parts { positions.get(name) == result[at] }

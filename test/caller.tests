@@ -1,8 +1,8 @@
 // Uses the library as another program would, so it can see only what records_fee.stet exports.
 import json
 import records_fee {
-  Category, Mistake, NoSuchPart, Omission, Part, Request, RoundLabor, Schedule, SharedSearch, Time,
-  TooLarge,
+  Category, Mistake, NoSuchPart, Omission, Part, Request, RoundLabor, Schedule, SearchOmission,
+  SharedSearch, Time, TooLarge,
 }
 
 fn schedule() -> Schedule {
@@ -36,6 +36,9 @@ test "a caller can build a request in code, and read its findings" {
     Omission { part: "Logs", fee: 5, saving: 20 },
     Omission { part: "Memos", fee: 20, saving: 5 },
   ]
+
+  expect findings.search_omissions
+    == [SearchOmission { search: "Archive", parts: ["Logs"], fee: 5, saving: 20 }]
 }
 
 test "a caller can narrow a request, and print its report" {

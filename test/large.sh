@@ -32,9 +32,21 @@ awk 'BEGIN {
 grep -qxF 'Fee: $399,868.00' report
 [ "$(grep -c ' \$399,866\.00  \$2\.00$' report)" = 100000 ]
 
+# Each search saves its own $2 and its two parts' $4.
+[ "$(grep -c ' \$399,862\.00  \$6\.00  p[0-9]*; p[0-9]*$' report)" = 99999 ]
+
 # Withdrawing the first two parts saves their own $4, and the $2 search that only they shared.
 "$PROGRAM" schedule.json request.json --without p0 --without p1 > report
 grep -qxF 'Fee: $399,862.00' report
+
+# It's no slower if one part is in every search, or if every search has the same parts.
+sed 's/"parts": \["p[0-9]*",/"parts": ["p0",/' request.json > hub.json
+"$PROGRAM" schedule.json hub.json > report
+[ "$(grep -c ' \$399,862\.00  \$6\.00  p0; p[0-9]*$' report)" = 99999 ]
+
+sed 's/"parts": \["p[0-9]*", "p[0-9]*"/"parts": ["p0", "p1"/' request.json > same.json
+"$PROGRAM" schedule.json same.json > report
+[ "$(grep -c ' \$199,866\.00  \$200,002\.00  p0; p1$' report)" = 99999 ]
 
 # One more search names every part, and then the first again.
 awk '/^]}$/ {
