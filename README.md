@@ -70,7 +70,7 @@ and a rate may have four decimal places. A time is text, such as `"2h"`, `"1.5h"
 |-|-|
 | **`category`** | One of the schedule's categories |
 | `quote` | The agency's figure for the whole request |
-| **`parts`** | Each has a **`name`**, times for `search` and `review` by grade, and `pages` by kind |
+| **`parts`** | Each has a **`name`**, times for `search` and `review` by grade, `pages` by kind, and a `worth` from 1 to 100, which is 1 if it's left out |
 | `shared_searches` | Each has a **`name`**, the **`parts`** that it serves, and times for its **`search`** |
 
 Work at a rate of exactly $0 takes none of the free time or pages.

@@ -25,6 +25,7 @@ pub type Work = tariff.Work
 
 pub type Request = request.Request
 pub type Part = request.Part
+pub type Worth = request.Worth
 pub type SharedSearch = request.SharedSearch
 
 pub type Findings = fee_check.Findings

@@ -430,3 +430,14 @@ test "a search's saving includes any other search that only its parts need" with
     }
   })
 }
+
+test "a worth changes no fee, and a wrong one is refused even if it's withdrawn" with scenarios {
+  with_examples(() => {
+    write_file("request", example_request.replace(`900}`, `900}, "worth": 100`))
+    expect run_command("schedule request") == CommandResult { stdout: example_report }
+
+    write_file("request", example_request.replace(`900}`, `900}, "worth": 0`))
+    expect run_command(`schedule request --without "Mayor's email"`)
+      == refusal(1, "request: parts[0].worth: must be 1 to 100")
+  })
+}

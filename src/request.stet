@@ -13,12 +13,16 @@ pub data Request {
   shared_searches: List<SharedSearch> = [],
 }
 
+// How much the requester wants a part. It guides a plan, and never changes a fee.
+pub type Worth = Int where 1 <= it <= 100
+
 // The work that only this part needs. Each key names one of the schedule's rates.
 pub data Part {
   name: Text,
   search: Map<Text, Time> = Map(),
   review: Map<Text, Time> = Map(),
   pages: Map<Text, Count> = Map(),
+  worth: Worth = 1,
 }
 
 // One search that serves all the parts that it names.

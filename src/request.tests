@@ -72,6 +72,20 @@ test "an entry that would lose or distort work is refused, with where it is" {
   panic("it was accepted")
 }
 
+fn with_worth(worth: Str) -> Text {
+  sample.replace(`"name": "Texts"`, `"name": "Texts", "worth": ` + worth)
+}
+
+test "a part's worth is 1 unless it's given" {
+  worth = each(1, 37, 100)
+  expect Request.from_json(with_worth("{worth}")).parts.map(part => part.worth) == [1, worth]
+}
+
+test "a worth has to be a whole number from 1 to 100" {
+  worth = each("0", "101", "-1", "1.5", `"5"`, "null", "true", "9223372036854775808")
+  expect Request.from_json(with_worth(worth)) fails json.Error { path: "parts[1].worth", .. }
+}
+
 test "a name has to match in case and spacing" {
   expect mistake_after(`"paper"`, `"Paper"`)
     == `the schedule has no page rate "Paper", which "Emails" uses for copying`
