@@ -5,6 +5,7 @@ pub module
 
 import ./src/amounts
 import ./src/fee_check
+import ./src/planner
 import ./src/report
 import ./src/request
 import ./src/schedule
@@ -37,8 +38,14 @@ pub type Line = tariff.Line
 pub type Charge = tariff.Charge
 pub type Liability = tariff.Liability
 
+pub type Advice = planner.Advice
+pub type Plan = planner.Plan
+pub type Share = planner.Share
+pub type DroppedPart = planner.DroppedPart
+
 pub type Mistake = request.Mistake
 pub type NoSuchPart = request.NoSuchPart
+pub type CantPlan = planner.CantPlan
 pub type TooLarge = amounts.TooLarge
 
 // Prices the request, compares that with its quote, and prices it without each part and each
@@ -51,6 +58,13 @@ pub fn check(terms: Schedule, asked: Request) -> Findings fails Mistake | TooLar
 pub fn narrow(terms: Schedule, asked: Request, names: [Text]) -> Request
     fails Mistake | NoSuchPart {
   fee_check.narrow(terms, asked, names)
+}
+
+// Chooses the parts to drop, apart from those in `keep`, so that the fee is at most the budget and
+// the most worth is kept. To withdraw parts first, pass what `narrow` returns.
+pub fn plan(terms: Schedule, asked: Request, budget: Amount, keep: [Text] = []) -> Advice
+    fails Mistake | TooLarge | CantPlan {
+  planner.plan(terms, asked, budget, keep)
 }
 
 // Writes a request's findings for a person to read. `withdrawn` names any parts that `narrow` took

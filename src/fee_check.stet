@@ -64,7 +64,7 @@ pub fn narrow(schedule: Schedule, request: Request, names: [Text]) -> Request {
   request.without(names)
 }
 
-fn tariff_of(schedule: Schedule, request: Request) -> Tariff {
+internal fn tariff_of(schedule: Schedule, request: Request) -> Tariff {
   schedule.tariff_for(request.category) else fail Mistake.unknown_category(request.category)
 }
 

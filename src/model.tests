@@ -2,6 +2,7 @@
 // strikes out the free ones. The model calls none of the library's code.
 import ./amounts { Count, Price, Time, Usd }
 import ./fee_check
+import ./planner { Advice, DroppedPart, Plan, Share }
 import ./report
 import ./request { Part, Request, SharedSearch }
 import ./schedule { Category, FreeFirst, RoundLabor, Schedule }
@@ -9,7 +10,7 @@ import ./tariff { Direction, Work }
 
 // There are few names, so that work often overlaps.
 type Grade = a | b | c
-type Topic = emails | texts | memos
+type Topic = emails | texts | memos | logs | maps
 type Units = Int where 0 <= it <= 60
 
 // Two grades often have the same price, and some prices come to fractions of a cent.
@@ -233,4 +234,57 @@ test "the printed report has all the work, and the model's figures" (
   expect billed == Set.of(units_to_do(jobs, Topic.all))
   expect subtotal == model_fee(Terms { ..terms, threshold_cents: 0 }, jobs, Topic.all)
   expect fees == [fee] and omitted == Set.of(Topic.all)
+}
+
+// Every set of topics. Of any two, the one that has the first topic on which they differ is first.
+fn all_selections() -> List<List<Topic>> {
+  var selections: List<List<Topic>> = [[]]
+  for topic in Topic.all.reversed() {
+    selections = selections.map(rest => [topic] + rest) + selections
+  }
+
+  selections
+}
+
+// Worths are few, so that plans often tie.
+type Wish = Int where 1 <= it <= 3
+
+fn model_advice(terms: Terms, jobs: [Job], wishes: [Wish], budget: Usd, keep: [Topic]) -> Advice {
+  allowed = all_selections()
+    .filter(kept => keep.all(topic => kept.has(topic)) and model_fee(terms, jobs, kept) <= budget)
+
+  ranked = allowed.sorted_by(
+    kept => (-kept.sum(topic => wishes[Int(topic)]), model_fee(terms, jobs, kept))
+  )
+
+  kept = ranked.first() else return :no_plan(model_fee(terms, jobs, keep))
+  :plan(Plan {
+    fee: model_fee(terms, jobs, kept),
+    parts: Share { kept: kept.size, total: Topic.all.size },
+    worth: Share { kept: kept.sum(topic => wishes[Int(topic)]), total: wishes.sum() },
+    dropped: Topic.all.filter(topic => not kept.has(topic)).map(topic => DroppedPart {
+      part: topic.name,
+      worth: wishes[Int(topic)],
+      fee_if_put_back: model_fee(terms, jobs, kept + [topic]),
+    }),
+  })
+}
+
+test "the plan is the best of all the model's selections" (
+  terms: Terms,
+  jobs: List<Job>,
+  wishes: [Wish; 5],
+  affordable: List<Topic>,
+  is_a_cent_short: Bool,
+  keep: Topic?,
+) {
+  var request = request_of(jobs)
+  for at, wish in wishes { request.parts[at].worth = wish }
+
+  // The budget is at or just under some selection's fee, where the plan changes.
+  fee = model_fee(terms, jobs, affordable)
+  budget = if is_a_cent_short and fee > 0 { fee - 0.01 } else { fee }
+  kept = Topic.all.filter(topic => topic == keep)
+  expect planner.plan(schedule_of(terms), request, budget, kept.map(topic => Text(topic.name)))
+    == model_advice(terms, jobs, wishes, budget, kept)
 }

@@ -1,8 +1,8 @@
 // Uses the library as another program would, so it can see only what records_fee.stet exports.
 import json
 import records_fee {
-  Category, Mistake, NoSuchPart, Omission, Part, Request, RoundLabor, Schedule, SearchOmission,
-  SharedSearch, Time, TooLarge,
+  CantPlan, Category, DroppedPart, Mistake, NoSuchPart, Omission, Part, Request, RoundLabor,
+  Schedule, SearchOmission, Share, SharedSearch, Time, TooLarge,
 }
 
 fn schedule() -> Schedule {
@@ -47,6 +47,13 @@ test "a caller can narrow a request, and print its report" {
   expect text.contains("Withdrawn: Logs\n") and text.contains("Fee: $5.00\n")
 }
 
+test "a caller can plan for a budget" {
+  :plan(plan) = records_fee.plan(schedule(), request(), 20, ["Logs"]) else panic("the logs fit")
+  expect plan.fee == 20 and plan.worth == Share { kept: 1, total: 2 }
+  expect plan.dropped == [DroppedPart { part: "Memos", worth: 1, fee_if_put_back: 25 }]
+  expect records_fee.plan(schedule(), request(), 19, ["Logs"]) == :no_plan(20)
+}
+
 test "a caller can tell each refusal from the others" {
   stranger = Request { ..request(), category: "student" }
   expect records_fee.check(schedule(), stranger) fails Mistake.unknown_category("student")
@@ -59,5 +66,8 @@ test "a caller can tell each refusal from the others" {
   expect records_fee.check(schedule(), slip) fails Mistake.part_named_twice("Archive", "Logs")
   expect records_fee.narrow(schedule(), request(), ["Calls"]) fails NoSuchPart { name: "Calls" }
   expect records_fee.check(schedule(), request(Int.max_value())) fails TooLarge {}
+  expect records_fee.plan(schedule(), request(), 0, ["Calls"]) fails CantPlan.no_part_to_keep(
+    "Calls"
+  )
   expect Request.from_json("[]") fails json.Error { .. }
 }
