@@ -72,3 +72,6 @@ pub fn plan(terms: Schedule, asked: Request, budget: Amount, keep: [Text] = []) 
 pub fn report_text(asked: Request, findings: Findings, withdrawn: [Text] = []) -> Text {
   report.text(asked, findings, withdrawn)
 }
+
+// Writes what `plan` returned for this budget, for a person to read.
+pub fn plan_text(budget: Amount, advice: Advice) -> Text { report.plan_text(budget, advice) }

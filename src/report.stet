@@ -1,21 +1,24 @@
-// Writes the findings for a person to read.
+// Writes the findings, and any plan, for a person to read.
 import printf { replace_control_chars }
 import unicode
 import ./amounts { Amount, Count, Time }
 import ./fee_check { Findings, Omission, SearchOmission, Verdict }
+import ./planner { Advice, DroppedPart, Share }
 import ./request { Request }
 import ./tariff { Bill, Charge, Line }
 
 // `withdrawn` names any parts that were taken out of the request before it was checked.
 pub fn text(request: Request, findings: Findings, withdrawn: [Text] = []) -> Text {
-  sections = [
+  paragraphs([
     heading(request.category, withdrawn),
     bill_table(findings.bill),
     fee_line(findings.bill) + quote_line(request.quote, findings.verdict),
     omission_table(findings.omissions),
     shared_search_table(findings.search_omissions),
-  ]
+  ])
+}
 
+fn paragraphs(sections: [Text]) -> Text {
   sections.filter(section => not section.is_empty()).join("\n")
 }
 
@@ -93,6 +96,33 @@ fn listed_name(name: Str) -> Text {
   if not name.has(';') and not name.starts_with(`"`) { return name }
   escaped = name.replace(`"`, `""`)
   "\"{escaped}\""
+}
+
+pub fn plan_text(budget: Amount, advice: Advice) -> Text {
+  paragraphs([
+    "Budget: {dollars(budget)}\n" + advice_line(advice),
+    if advice is :plan(plan) { drop_table(plan.dropped) } else { "" },
+  ])
+}
+
+fn advice_line(advice: Advice) -> Text {
+  match advice {
+    :plan(plan) => {
+      kept = "parts kept: {out_of(plan.parts)}; worth kept: {out_of(plan.worth)}"
+      "Plan: {dollars(plan.fee)} ({kept})\n"
+    }
+    :no_plan(fee) => "No plan: the parts to keep cost {dollars(fee)}\n"
+  }
+}
+
+fn out_of(share: Share) -> Text { "{share.kept.with_commas()} of {share.total.with_commas()}" }
+
+fn drop_table(dropped: [DroppedPart]) -> Text {
+  titled_table(
+    ["Drop", "Worth", "Fee if put back"],
+    dropped.map(row => [row.part, "{row.worth}", dollars(row.fee_if_put_back)]),
+    [:left, :right, :right],
+  )
 }
 
 // A table with no rows is left out.

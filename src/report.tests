@@ -1,5 +1,6 @@
 import ./amounts { Price }
 import ./fee_check
+import ./planner { Plan }
 import ./request { Part, SharedSearch }
 import ./schedule { Category, Schedule }
 
@@ -122,4 +123,24 @@ test "a search's list reads back as its parts" (first: Name, others: List<Name>)
   var distinct = List<Text>()
   for name in names { distinct.push_unique(name) }
   expect names_in(list_for_search(distinct)) == distinct
+}
+
+test "a plan that drops nothing has no table, and its counts have commas" {
+  plan = Plan {
+    fee: 1234.50,
+    parts: Share { kept: 1000, total: 1000 },
+    worth: Share { kept: 25_000, total: 25_000 },
+    dropped: [],
+  }
+
+  expect plan_text(2000, :plan(plan)) == """
+    Budget: $2,000.00
+    Plan: $1,234.50 (parts kept: 1,000 of 1,000; worth kept: 25,000 of 25,000)
+
+    """
+}
+
+test "a dropped part's name can't forge a line of the plan" {
+  row = DroppedPart { part: "x\nPlan: $9", worth: 1, fee_if_put_back: 1 }
+  expect not drop_table([row]).contains("\nPlan:")
 }

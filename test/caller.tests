@@ -51,7 +51,11 @@ test "a caller can plan for a budget" {
   :plan(plan) = records_fee.plan(schedule(), request(), 20, ["Logs"]) else panic("the logs fit")
   expect plan.fee == 20 and plan.worth == Share { kept: 1, total: 2 }
   expect plan.dropped == [DroppedPart { part: "Memos", worth: 1, fee_if_put_back: 25 }]
-  expect records_fee.plan(schedule(), request(), 19, ["Logs"]) == :no_plan(20)
+
+  advice = records_fee.plan(schedule(), request(), 19, ["Logs"])
+  expect advice == :no_plan(20)
+  expect records_fee.plan_text(19, advice)
+    == "Budget: $19.00\nNo plan: the parts to keep cost $20.00\n"
 }
 
 test "a caller can tell each refusal from the others" {
