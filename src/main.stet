@@ -1,4 +1,4 @@
-// fee-check SCHEDULE REQUEST [--without PART]...
+// fee-check SCHEDULE REQUEST [--without PART]... [--budget DOLLARS [--keep PART]...]
 //
 // Drives the library. This is the only module that reads or prints anything.
 must not panic
@@ -7,7 +7,9 @@ import cli
 import io
 import json
 import system
+import ./amounts { Amount, Usd }
 import ./fee_check
+import ./planner
 import ./report
 import ./request { Request }
 import ./schedule { Schedule }
@@ -17,10 +19,35 @@ data Options {
   schedule: cli.File,   // the agency's fee schedule, in JSON
   request: cli.File,    // the request and the estimated work, in JSON
   without: List<Text>,  // withdraw this part first
-}
+  budget: Budget?,      // find the best request that costs at most this
+  keep: List<Text>,     // don't let the plan drop this part
+} where keep.is_empty() or budget is not none, "--keep needs --budget"
 
 Options is cli.Cli {
   schedule as "SCHEDULE", request as "REQUEST", without as "--without PART"
+  budget as "--budget DOLLARS", keep as "--keep PART"
+}
+
+data Budget { dollars: Amount }
+
+Budget is Shown {
+  fn text(self) -> Text { "{@dollars}" }
+}
+
+Budget is FromText {
+  misfit = "must be dollars with up to two decimal places, such as 250 or 99.50"
+
+  // A Decimal alone would allow a sign, an exponent and more places that are zeros.
+  fn read(text: Str) -> Budget? {
+    (whole, fraction) = text.cut('.')
+    cents = fraction else "0"
+    if not is_digits(whole) or not is_digits(cents) or cents.size > 2 { return none }
+    Budget { dollars: try Amount.of(try Usd.read(text)) }
+  }
+}
+
+fn is_digits(text: Str) -> Bool {
+  not text.is_empty() and text.bytes.all(byte => byte.is_digit())
 }
 
 table Trouble | exit_code: u8 {
@@ -55,12 +82,15 @@ fn run(options: Options) -> Text {
     fail bad_json(options.request, e)
   }
 
-  report_on(schedule, whole, options.without) catch e { fail bad_input(options.request, "{e}") }
+  report_on(schedule, whole, options) catch e { fail bad_input(options.request, "{e}") }
 }
 
-fn report_on(schedule: Schedule, take whole: Request, withdrawn: [Text]) -> Text {
+fn report_on(schedule: Schedule, take whole: Request, options: Options) -> Text {
+  withdrawn = options.without
   request = if withdrawn.is_empty() { whole } else { fee_check.narrow(schedule, whole, withdrawn) }
-  report.text(request, fee_check.check(schedule, request), withdrawn)
+  text = report.text(request, fee_check.check(schedule, request), withdrawn)
+  budget = options.budget?.dollars else return text
+  text + "\n" + report.plan_text(budget, planner.plan(schedule, request, budget, options.keep))
 }
 
 fn main() -> u8 {

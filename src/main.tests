@@ -143,10 +143,10 @@ test "other refusals name the file at fault" with scenarios {
 }
 
 // Runs the command on a schedule and a request of the test's own.
-fn run_on(schedule: Str, request: Str) -> CommandResult {
+fn run_on(schedule: Str, request: Str, options: Str = "") -> CommandResult {
   write_file("schedule", schedule)
   write_file("request", request)
-  run_command("schedule request")
+  run_command("schedule request {options}")
 }
 
 // Freeing the technician's time first would come to $40, and so to nothing.
@@ -439,5 +439,201 @@ test "a worth changes no fee, and a wrong one is refused even if it's withdrawn"
     write_file("request", example_request.replace(`900}`, `900}, "worth": 0`))
     expect run_command(`schedule request --without "Mayor's email"`)
       == refusal(1, "request: parts[0].worth: must be 1 to 100")
+  })
+}
+
+// The result of a run on the example whose report is followed by this plan.
+fn example_with_plan(plan: Str) -> CommandResult {
+  CommandResult { stdout: "{example_report}\n{plan}" }
+}
+
+test "--budget adds a plan after the report" with scenarios {
+  with_examples(() => {
+    expect run_command("schedule request --budget 100") == example_with_plan("""
+      Budget: $100.00
+      Plan: $34.00 (parts kept: 1 of 3; worth kept: 1 of 3)
+
+      Drop            Worth  Fee if put back
+      Mayor's email       1          $411.50
+      Deputy's email      1          $351.50
+
+      """)
+  })
+}
+
+test "a plan keeps the most worth, and may spend the whole budget" with scenarios {
+  with_examples(() => {
+    write_file("request", example_request.replace(`900}`, `900}, "worth": 5`))
+    expect run_command("schedule request --budget 327.50") == example_with_plan("""
+      Budget: $327.50
+      Plan: $327.50 (parts kept: 1 of 3; worth kept: 5 of 7)
+
+      Drop            Worth  Fee if put back
+      Deputy's email      1          $357.50
+      Contracts           1          $411.50
+
+      """)
+  })
+}
+
+test "there's no plan if the parts to keep cost too much" with scenarios {
+  with_examples(() => {
+    expect run_command(`schedule request --budget 200 --keep "Deputy's email"`)
+      == example_with_plan("Budget: $200.00\nNo plan: the parts to keep cost $267.50\n")
+  })
+}
+
+test "a plan leaves out what was withdrawn, and breaks ties by fee and then order" with scenarios {
+  request = `
+    {
+      "category": "other",
+      "parts": [
+        {"name": "A", "pages": {"paper": 400}},
+        {"name": "B", "pages": {"paper": 300}},
+        {"name": "C", "pages": {"paper": 300}},
+        {"name": "D", "pages": {"paper": 300}},
+        {"name": "E", "pages": {"paper": 900}, "worth": 9}
+      ]
+    }
+    `
+
+  with_examples(() => {
+    expect run_on(plain_schedule, request, "--without E --budget 75.50") == CommandResult {
+      stdout: """
+        Category: other
+        Withdrawn: E
+
+        Work     Rate        Price  Estimated  Free  Billed   Amount
+        copying  paper  $0.10/page      1,300     -   1,300  $130.00
+
+        Fee: $130.00
+
+        Without      Fee   Saves
+        A         $90.00  $40.00
+        B        $100.00  $30.00
+        C        $100.00  $30.00
+        D        $100.00  $30.00
+
+        Budget: $75.50
+        Plan: $60.00 (parts kept: 2 of 4; worth kept: 2 of 4)
+
+        Drop  Worth  Fee if put back
+        A         1          $100.00
+        D         1           $90.00
+
+        """,
+    }
+  })
+}
+
+test "a waived fee fits a budget of 0" with scenarios {
+  request = `
+    {
+      "category": "news media",
+      "parts": [
+        {"name": "Memos", "pages": {"paper": 200}},
+        {"name": "Letters", "pages": {"paper": 149}},
+        {"name": "Minutes", "pages": {"paper": 150}, "worth": 2},
+        {"name": "Logs", "search": {"professional": "30h"}}
+      ]
+    }
+    `
+
+  with_examples(() => {
+    expect run_on(example_schedule, request, "--budget 0") == CommandResult {
+      stdout: """
+        Category: news media
+
+        Work     Rate               Price  Estimated  Free  Billed  Amount
+        search   professional    $45.00/h        30h     -  exempt   $0.00
+        copying  paper         $0.10/page        499   100     399  $39.90
+
+        Fee: $39.90
+
+        Without     Fee   Saves
+        Memos     $0.00  $39.90
+        Minutes   $0.00  $39.90
+        Letters  $25.00  $14.90
+        Logs     $39.90   $0.00
+
+        Budget: $0.00
+        Plan: $0.00 (parts kept: 3 of 4; worth kept: 4 of 5)
+
+        Drop   Worth  Fee if put back
+        Memos      1           $39.90
+
+        """,
+    }
+  })
+}
+
+test "a part that's withdrawn or unknown can't be kept" with scenarios {
+  with_examples(() => {
+    expect run_command("schedule request --without Contracts --budget 100 --keep Contracts")
+      == refusal(1, `request: there's no part "Contracts" to keep`)
+    expect run_command("schedule request --budget 100 --keep Memos")
+      == refusal(1, `request: there's no part "Memos" to keep`)
+  })
+}
+
+test "a plan for 21 parts is refused until one is kept or withdrawn" with scenarios {
+  parts = List.filled_by(21, n => `{"name": "pN", "pages": {"paper": 10}}`.replace("N", "{n + 1}"))
+  request = `{"category": "other", "parts": [PARTS]}`.replace("PARTS", parts.join(", "))
+  with_examples(() => {
+    expect run_on(plain_schedule, request, "--budget 5")
+      == refusal(1, "request: more than 20 parts could be dropped, so keep or withdraw some")
+    expect run_command("schedule request --budget 20 --keep p21 --keep p21").stdout
+      .contains("Plan: $20.00 (parts kept: 20 of 21; worth kept: 20 of 21)\n")
+    expect run_command("schedule request --budget 20 --without p21").stdout
+      .ends_with("Plan: $20.00 (parts kept: 20 of 20; worth kept: 20 of 20)\n")
+  })
+}
+
+test "a budget is digits, with up to two decimal places" {
+  (text, cents) = each(
+    ("0", 0),
+    ("250", 25_000),
+    ("99.5", 9950),
+    ("99.05", 9905),
+    ("0000000000000000000000007", 700),
+    ("92233720368547758.07", Int.max_value()),
+  )
+
+  expect Budget.read(text)?.dollars.units == cents
+}
+
+test "any other budget is a wrong option" with scenarios {
+  text = each(
+    "",
+    ".5",
+    "5.",
+    "1.500",
+    "1.2.3",
+    "-0",
+    "-5",
+    "+5",
+    "1e3",
+    "1.e1",
+    "$5",
+    "1,000",
+    "1_000",
+    " 5",
+    "٥",
+    "92233720368547758.08",
+    "99999999999999999999",
+  )
+
+  with_examples(() => {
+    result = run_command("schedule request '--budget={text}'")
+    expect result.exit_code == 2 and result.stdout.is_empty()
+    expect result.stderr.contains("must be dollars with up to two decimal places")
+  })
+}
+
+test "--keep without --budget is a wrong option" with scenarios {
+  with_examples(() => {
+    result = run_command("schedule request --keep Contracts")
+    expect result.exit_code == 2 and result.stdout.is_empty()
+    expect result.stderr.contains("--keep needs --budget")
   })
 }
