@@ -21,6 +21,7 @@ pub type Estimate {
 }
   claim @tally.charge_count() == @tariff.charges.size
   claim rules.fits(@tariff, rules.workload_of(@tariff, @tally.tasks, []))
+  claim @bill.fee.units == rules.fee_without(@tariff, @tally.tasks, [])
 
 pub fn price(tariff: Tariff, tasks: [Task], part_count: Size) -> Estimate {
   require every task in tasks { task.fits(tariff.charges.size, part_count) }

@@ -106,18 +106,54 @@ fn findings_for(request: Request, tariff: Tariff, tasks: [Task]) -> Findings {
 }
 
 fn omit_searches(request: Request, priced: Estimate) -> List<SearchOmission> {
+  proved require is_estimate_for(request, priced)
+
   claim succeeds and are_right_search_omissions(priced.tariff, request, priced.bill.fee, result)
 
   positions = request.part_positions()
   var omissions = List<SearchOmission>()
-  for shared in request.shared_searches {
-    fee = priced.fee_without(shared.find_parts(positions))
+  for at, shared in request.shared_searches {
+    invariant omissions.size == at and every done, omission in omissions {
+      is_for(omission, request.shared_searches[done])
+        and omission.fee.units == entered.fee_without(priced.tariff, request, omission.parts)
+        and omission.fee + omission.saving == priced.bill.fee
+    }
+
+    parts = shared.find_parts(positions)
+    prove entered.are_same_parts(request, parts, shared.parts)
+    proof names_give_the_same_fee(request, priced, parts, shared.parts)
+    proof laws.omitting_never_costs_more(priced.tariff, priced.tally.tasks, [], parts)
+    fee = priced.fee_without(parts)
     saving = priced.bill.fee - fee
     omissions.push(SearchOmission { search: shared.name, parts: shared.parts, fee, saving })
   }
 
   omissions.sort_by(omission => omission.fee)
   omissions
+}
+
+// The request has no mistakes, and this is an estimate of just its work.
+internal spec fn is_estimate_for(request: Request, priced: Estimate) -> Bool {
+  (charges, parts, searches) = (priced.tariff.charges, request.parts, request.shared_searches)
+  entered.is_sound(charges, parts, searches)
+    and entered.lists_the_work(priced.tally.tasks, charges, request, parts, searches)
+}
+
+internal proof fn names_give_the_same_fee(
+  request: Request,
+  priced: Estimate,
+  positions: [Int],
+  names: [Text],
+) {
+  require is_estimate_for(request, priced), entered.are_same_parts(request, positions, names)
+  require positions.size <= 1 << 48, names.size <= 1 << 48
+  require every at in positions { 0 <= at < request.parts.size }
+
+  claim rules.fee_without(priced.tariff, priced.tally.tasks, positions)
+    == entered.fee_without(priced.tariff, request, names)
+
+  prove rules.workload_of(priced.tariff, priced.tally.tasks, positions)
+    == entered.workload(priced.tariff, request, names)
 }
 
 pub spec fn are_right_findings(tariff: Tariff, request: Request, findings: Findings) -> Bool {

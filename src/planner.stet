@@ -1,10 +1,15 @@
 // Finds the best request that fits a budget.
-import ./amounts { Amount }
+import ./amounts { Amount, TooLarge }
 import ./choice { Candidate, Choice }
+import ./entered
 import ./estimate { Estimate }
 import ./fee_check
-import ./request { Request, Worth }
+import ./request { Mistake, Request, Worth }
+import ./rules
 import ./schedule { Schedule }
+import ./wishes
+
+part proofs/planner
 
 // There's no plan if the parts to keep cost more than the budget by themselves.
 pub type Advice = plan(Plan) | no_plan(fee_to_keep: Amount)
@@ -40,17 +45,55 @@ pub CantPlan is Shown {
 // Fails as `fee_check.check` does, or else with CantPlan.
 pub fn plan(schedule: Schedule, request: Request, budget: Amount, keep: [Text] = []) -> Advice {
   claim never panics
+  claim if schedule.tariff_for(request.category) is some(tariff)
+      and entered.is_sound(tariff.charges, request.parts, request.shared_searches) {
+    if not rules.fits(tariff, entered.workload(tariff, request, [])) {
+      fails TooLarge
+    } else if wishes.can_plan(request, keep) {
+      succeeds and wishes.is_right_advice(tariff, request, budget, keep, result)
+    } else {
+      fails CantPlan
+    }
+  } else {
+    fails Mistake
+  }
 
   tariff = fee_check.tariff_of(schedule, request)
-  priced = estimate.price(tariff, request.tasks(tariff.charges), request.parts.size)
+  tasks = request.tasks(tariff.charges)
+  prove rules.workload_of(tariff, tasks, []) == entered.workload(tariff, request, [])
+  priced = estimate.price(tariff, tasks, request.parts.size)
+  advise(request, priced, budget, keep)
+}
+
+fn advise(request: Request, priced: Estimate, budget: Amount, keep: [Text]) -> Advice {
+  proved require fee_check.is_estimate_for(request, priced)
+
+  claim if wishes.can_plan(request, keep) {
+    succeeds and wishes.is_right_advice(priced.tariff, request, budget, keep, result)
+  } else {
+    fails CantPlan
+  }
+
   candidates = candidates_in(request, keep)
   best = choice.best(priced, candidates, budget)
-  if best.fee > budget { return :no_plan(best.fee) }
-  :plan(describe(request, priced, candidates, best))
+  if best.fee > budget {
+    proof nothing_fits(request, priced, budget, keep, candidates, best)
+    return :no_plan(best.fee)
+  }
+
+  omitted = choice.omitted_by(candidates, best.drops)
+  spec names = names_at(request, omitted)
+  proof names_are_the_same_choice(request, priced, keep, candidates, best.drops, omitted)
+  proof same_choice_same_figures(request, priced, keep, candidates, best.drops, names)
+  proof nothing_is_better(request, priced, budget, keep, candidates, best, names)
+  :plan(describe(request, priced, best, omitted))
 }
 
 // The parts that could be dropped, in the request's order.
 fn candidates_in(request: Request, keep: [Text]) -> List<Candidate> {
+  claim succeeds == wishes.can_plan(request, keep)
+  claim if succeeds { are_candidates(request, request.parts.size, keep, result) }
+
   positions = request.part_positions()
   for name in keep {
     if not positions.has(name) { fail CantPlan.no_part_to_keep(name) }
@@ -59,6 +102,9 @@ fn candidates_in(request: Request, keep: [Text]) -> List<Candidate> {
   kept = Set.of(keep)
   var candidates = List<Candidate>()
   for at, part in request.parts {
+    invariant are_candidates(request, at, keep, candidates)
+    invariant candidates.size == request.parts[..at].count(done => not keep.has(done.name))
+
     if not kept.has(part.name) { candidates.push(Candidate { part: at, worth: part.worth }) }
   }
 
@@ -66,13 +112,42 @@ fn candidates_in(request: Request, keep: [Text]) -> List<Candidate> {
   candidates
 }
 
-fn describe(request: Request, priced: Estimate, candidates: [Candidate], best: Choice) -> Plan {
-  omitted = choice.omitted_by(candidates, best.drops)
-  dropped = omitted.map(at => DroppedPart {
-    part: request.parts[at].name,
-    worth: request.parts[at].worth,
-    fee_if_put_back: priced.fee_without(omitted.filter(other => other != at)),
-  })
+// `omitted` has the positions of the parts that `best` drops.
+fn describe(request: Request, priced: Estimate, best: Choice, omitted: [Size]) -> Plan {
+  spec names = names_at(request, omitted)
+
+  proved require fee_check.is_estimate_for(request, priced)
+  proved require every at in omitted { at < request.parts.size }
+  proved require wishes.is_in_order(request, names)
+  proved require best.fee.units == entered.fee_without(priced.tariff, request, names)
+  proved require best.lost
+    == wishes.worth_without(request, []) - wishes.worth_without(request, names)
+
+  claim succeeds
+    and wishes.is_true_to(priced.tariff, request, result)
+    and wishes.dropped_names(result) == names
+
+  prove entered.are_same_parts(request, omitted, names)
+  var dropped = List<DroppedPart>()
+  for done, at in omitted {
+    invariant dropped.size == done and every n, row in dropped {
+      row.part == names[n] and wishes.is_right_row(priced.tariff, request, names, row)
+    }
+
+    part = request.parts[at]
+    others = omitted.filter(other => other != at)
+    prove entered.are_same_parts(request, others, names.filter(name => name != part.name))
+    proof fee_check.names_give_the_same_fee(
+      request,
+      priced,
+      others,
+      names.filter(name => name != part.name),
+    )
+    fee_if_put_back = priced.fee_without(others)
+    dropped.push(DroppedPart { part: part.name, worth: part.worth, fee_if_put_back })
+  }
+
+  prove dropped.map(row => row.part) == names
 
   total_worth = request.parts.sum(part => part.worth)
   Plan {

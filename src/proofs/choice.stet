@@ -1,0 +1,60 @@
+// Why the search misses no better choice. Nothing here runs.
+part of choice
+
+proof fn keeping_first_is_transitive(first: [Bool], second: [Bool], third: [Bool]) {
+  claim if keeps_first(first, second) and keeps_first(second, third) { keeps_first(first, third) }
+
+  if keeps_first(first, second) and keeps_first(second, third) {
+    if range_list(0, first.size).find_where(n => first[n] != second[n] or second[n] != third[n])
+        is some(at) {
+      prove every n in 0..at { first[n] == second[n] and second[n] == third[n] }
+      prove not first[at] and third[at]
+    } else {
+      prove every n in 0..first.size { first[n] == second[n] and second[n] == third[n] }
+    }
+  }
+}
+
+// This is what lets the search give up on a choice before it's complete.
+proof fn deciding_lowers_nothing(
+  priced: Estimate,
+  candidates: [Candidate],
+  early: [Bool],
+  late: [Bool],
+) {
+  require early.is_prefix_of(late)
+
+  claim fee_of(priced, candidates, early) <= fee_of(priced, candidates, late)
+  claim lost_by(candidates, early) <= lost_by(candidates, late)
+
+  laws.omitting_never_costs_more(
+    priced.tariff,
+    priced.tally.tasks,
+    omitted_parts(candidates, late),
+    omitted_parts(candidates, early),
+  )
+}
+
+proof fn deciding_one_more(candidates: [Candidate], drops: [Bool]) {
+  require drops.size < candidates.size
+
+  claim omitted_parts(candidates, drops + [true]) == omitted_parts(candidates, drops)
+  claim lost_by(candidates, drops + [true])
+    == lost_by(candidates, drops) + candidates[drops.size].worth
+  claim lost_by(candidates, drops + [false]) == lost_by(candidates, drops)
+  claim 0 <= lost_by(candidates, drops) <= 100 * candidates.size
+
+  prove every at in 0..candidates.size { is_omitted(drops + [true], at) == is_omitted(drops, at) }
+
+  filter_same(
+    range_list(0, candidates.size),
+    at => is_omitted(drops + [true], at),
+    at => is_omitted(drops, at),
+  )
+  sum_differs_at(
+    range_list(0, candidates.size),
+    drops.size,
+    at => if (drops + [true]).get(at) == true { candidates.get(at)?.worth else 0 } else { 0 },
+    at => if drops.get(at) == true { candidates.get(at)?.worth else 0 } else { 0 },
+  )
+}
