@@ -19,6 +19,7 @@ pub data Choice { drops: List<Bool>, lost: Int, fee: Amount }
 // which drops every candidate.
 pub fn best(priced: Estimate, candidates: [Candidate], budget: Amount) -> Choice {
   claim never panics
+  claim terminates
   claim succeeds and result.drops.size == candidates.size and is_right(priced, candidates, result)
   claim if succeeds and result.fee > budget {
     every is_dropped in result.drops { is_dropped }
@@ -46,6 +47,7 @@ pub fn best(priced: Estimate, candidates: [Candidate], budget: Amount) -> Choice
 
   var open: List<Choice> = [Choice { drops: [], lost: 0, fee: cheapest }]
   while open.pop() is some(choice) {
+    decreases open.sum(waiting => steps_left(candidates.size - waiting.drops.size))
     invariant best.drops.size == candidates.size and is_right(priced, candidates, best)
     invariant best.fee <= budget
       or (cheapest > budget and every is_dropped in best.drops { is_dropped })

@@ -1,12 +1,15 @@
-// What a requester can count on, proved of `check` and `narrow` themselves, for any schedule and
-// request. Nothing here runs.
+// What a requester can count on, proved of `check`, `narrow` and `plan` themselves, for any
+// schedule and request. Nothing here runs.
+import ./amounts { Amount }
 import ./entered { is_narrowed, is_sound, price_of, remains, shared_units, total_units, workload }
-import ./fee_check { Omission, check, narrow }
+import ./fee_check { Omission, SearchOmission, check, narrow }
 import ./laws
+import ./planner { DroppedPart, plan }
 import ./request { Mistake, Request, SharedSearch }
 import ./rules { rounded }
 import ./schedule { Category, Schedule }
 import ./tariff { Charge, Line, Tariff, Work }
+import ./wishes { dropped_names, names_not_kept, worth_without }
 
 // Work that the category doesn't pay for is never billed, and uses no allowance.
 pub proof fn exempt_work_is_never_billed(schedule: Schedule, request: Request) {
@@ -242,6 +245,146 @@ pub proof fn narrowing_never_costs_more(schedule: Schedule, request: Request, na
 
   claim check(schedule, narrow(schedule, request, names)).bill.fee
     <= check(schedule, request).bill.fee
+
+  if schedule.tariff_for(request.category) is some(tariff)
+      and narrow(schedule, request, names) returns narrowed {
+    narrowing_is_omitting(tariff, request, names, narrowed)
+  }
+}
+
+// The price shown without a shared search is the fee for the request with its parts withdrawn.
+pub proof fn search_omission_is_as_if_withdrawn(
+  schedule: Schedule,
+  request: Request,
+  omission: SearchOmission,
+) {
+  require check(schedule, request) returns findings and findings.search_omissions.has(omission)
+
+  claim check(schedule, narrow(schedule, request, omission.parts)).bill.fee == omission.fee
+
+  withdrawing_gives_the_fee(schedule, request, omission.parts)
+}
+
+// A plan's fee is the fee for the request with its dropped parts withdrawn. That's within the
+// budget, and what's left has every part that was to be kept.
+pub proof fn a_plan_keeps_to_its_limits(
+  schedule: Schedule,
+  request: Request,
+  budget: Amount,
+  keep: [Text],
+  names: [Text],
+) {
+  require plan(schedule, request, budget, keep) returns :plan(chosen)
+    and dropped_names(chosen) == names
+
+  claim if plan(schedule, request, budget, keep) returns :plan(chosen) {
+    check(schedule, narrow(schedule, request, names)).bill.fee == chosen.fee <= budget
+  }
+
+  claim every name in keep {
+    entered.has_part(narrow(schedule, request, names).parts, name)
+  }
+
+  withdrawing_gives_the_fee(schedule, request, names)
+}
+
+// The fee with a part put back is the fee with just the other dropped parts withdrawn. It's over
+// the budget, so no part is dropped for nothing.
+pub proof fn no_dropped_part_would_fit(
+  schedule: Schedule,
+  request: Request,
+  budget: Amount,
+  keep: [Text],
+  row: DroppedPart,
+  others: List<Text>,
+) {
+  require plan(schedule, request, budget, keep) returns :plan(chosen)
+    and chosen.dropped.has(row)
+    and others == dropped_names(chosen).filter(name => name != row.part)
+
+  claim check(schedule, narrow(schedule, request, others)).bill.fee == row.fee_if_put_back
+  claim row.fee_if_put_back > budget
+
+  withdrawing_gives_the_fee(schedule, request, others)
+  if plan(schedule, request, budget, keep) returns :plan(chosen)
+      and schedule.tariff_for(request.category) is some(tariff) {
+    putting_back_adds_worth(request, dropped_names(chosen), row.part)
+    prove not wishes.is_allowed(tariff, request, budget, keep, others)
+  }
+}
+
+// If withdrawing some other parts would stay within the limits, then there's a plan, and it keeps
+// at least as much worth as they'd leave. If it keeps just as much, it costs no more.
+pub proof fn no_withdrawal_beats_the_plan(
+  schedule: Schedule,
+  request: Request,
+  budget: Amount,
+  keep: [Text],
+  names: List<Text>,
+) {
+  require every name in keep { not names.has(name) }
+
+  claim if plan(schedule, request, budget, keep) returns advice
+      and narrow(schedule, request, names) returns rival
+      and check(schedule, rival) returns findings
+      and findings.bill.fee <= budget {
+    worth = rival.parts.sum(part => part.worth)
+    advice is :plan(chosen)
+      and chosen.worth.kept >= worth
+      and (chosen.worth.kept > worth or chosen.fee <= findings.bill.fee)
+  }
+
+  if plan(schedule, request, budget, keep) returns _
+      and narrow(schedule, request, names) returns rival
+      and schedule.tariff_for(request.category) is some(tariff) {
+    withdrawing_gives_the_fee(schedule, request, names)
+    prove rival.parts.sum(part => part.worth) == worth_without(request, names)
+    prove wishes.is_allowed(tariff, request, budget, keep, names)
+      == (entered.fee_without(tariff, request, names) <= budget.units)
+  }
+}
+
+// When there's no plan, the fee shown is the fee with all but the parts to keep withdrawn.
+pub proof fn no_plan_gives_the_fee_to_keep(
+  schedule: Schedule,
+  request: Request,
+  budget: Amount,
+  keep: [Text],
+  names: [Text],
+) {
+  require names == names_not_kept(request, keep)
+
+  claim if plan(schedule, request, budget, keep) returns :no_plan(fee) {
+    check(schedule, narrow(schedule, request, names)).bill.fee == fee > budget
+  }
+
+  if plan(schedule, request, budget, keep) returns _ {
+    withdrawing_gives_the_fee(schedule, request, names)
+  }
+}
+
+proof fn putting_back_adds_worth(request: Request, names: [Text], restored: Text) {
+  require names.has(restored), entered.has_part(request.parts, restored)
+
+  spec others = names.filter(name => name != restored)
+
+  claim worth_without(request, others) > worth_without(request, names)
+
+  if request.parts.find_where(part => part.name == restored) is some(at) {
+    sum_without(request.parts, at, part => if names.has(part.name) { 0 } else { part.worth })
+    sum_without(request.parts, at, part => if others.has(part.name) { 0 } else { part.worth })
+  }
+}
+
+proof fn withdrawing_gives_the_fee(schedule: Schedule, request: Request, names: [Text]) {
+  require schedule.tariff_for(request.category) is some(tariff)
+    and is_sound(tariff.charges, request.parts, request.shared_searches)
+    and rules.fits(tariff, workload(tariff, request, []))
+  require every name in names { entered.has_part(request.parts, name) }
+
+  claim schedule.tariff_for(request.category) is some(tariff)
+    and check(schedule, narrow(schedule, request, names)).bill.fee.units
+      == entered.fee_without(tariff, request, names)
 
   if schedule.tariff_for(request.category) is some(tariff)
       and narrow(schedule, request, names) returns narrowed {

@@ -151,6 +151,7 @@ fn subtract(edit totals: List<Count>, gone: Map<Size, Count>) {
 fn reached_by(nodes: [Node], omitted: [Size]) -> List<Size> {
   proved require is_tree(nodes)
 
+  claim terminates
   claim lists_those_that_go(result, nodes, omitted)
 
   parts = Set.of(omitted)
@@ -162,6 +163,9 @@ fn reached_by(nodes: [Node], omitted: [Size]) -> List<Size> {
       reached.has(at) == (reached[..done].has(nodes[at].parent) and omitted.has(nodes[at].part))
     }
 
+    decreases nodes.size - done
+
+    proof pigeonhole_in_range(reached, at => at, 0, nodes.size)
     add_children(edit reached, nodes[reached[done]], parts)
     done += 1
   }

@@ -58,3 +58,10 @@ proof fn deciding_one_more(candidates: [Candidate], drops: [Bool]) {
     at => if drops.get(at) == true { candidates.get(at)?.worth else 0 } else { 0 },
   )
 }
+
+// The most steps that the search can take on a choice with this many candidates undecided.
+spec fn steps_left(undecided: Int) -> Int {
+  claim result >= 1
+
+  if undecided <= 0 { 1 } else { 1 + 2 * steps_left(undecided - 1) }
+}
