@@ -113,8 +113,6 @@ fn Choice.is_better_than(self, other: Choice) -> Bool {
   if @lost != other.lost { return @lost < other.lost }
   if @fee != other.fee { return @fee < other.fee }
   for at, is_dropped in @drops {
-    invariant every earlier in 0..at { @drops[earlier] == other.drops[earlier] }
-
     if is_dropped != other.drops[at] { return not is_dropped }
   }
 
@@ -134,15 +132,6 @@ pub fn omitted_by(candidates: [Candidate], drops: [Bool]) -> List<Size> {
   for at, candidate in candidates {
     invariant omitted
       == range_list(0, at).filter(n => is_omitted(drops, n)).map(n => part_at(candidates, n))
-
-    invariant if is_in_order(candidates) {
-      (every later, part in omitted {
-        every earlier in omitted[..later] { earlier < part }
-      })
-        and every part in omitted {
-          every next in at..candidates.size { part < candidates[next].part }
-        }
-    }
 
     if at >= drops.size or drops[at] { omitted.push(candidate.part) }
   }

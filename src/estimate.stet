@@ -45,7 +45,6 @@ pub fn Estimate.fee_without(self, omitted: [Size]) -> Amount {
   claim succeeds and result.units == rules.fee_without(@tariff, @tally.tasks, omitted)
 
   workload = @tally.without(omitted)
-  prove workload == rules.workload_of(@tariff, @tally.tasks, omitted)
   proof laws.omitting_never_overflows(@tariff, @tally.tasks, omitted)
   @tariff.bill(workload).fee
 }

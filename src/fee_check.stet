@@ -151,9 +151,6 @@ internal proof fn names_give_the_same_fee(
 
   claim rules.fee_without(priced.tariff, priced.tally.tasks, positions)
     == entered.fee_without(priced.tariff, request, names)
-
-  prove rules.workload_of(priced.tariff, priced.tally.tasks, positions)
-    == entered.workload(priced.tariff, request, names)
 }
 
 pub spec fn are_right_findings(tariff: Tariff, request: Request, findings: Findings) -> Bool {

@@ -102,6 +102,7 @@ fn candidates_in(request: Request, keep: [Text]) -> List<Candidate> {
   kept = Set.of(keep)
   var candidates = List<Candidate>()
   for at, part in request.parts {
+    // Each part so far is a candidate unless it's kept.
     invariant are_candidates(request, at, keep, candidates)
     invariant candidates.size == request.parts[..at].count(done => not keep.has(done.name))
 

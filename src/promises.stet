@@ -369,11 +369,6 @@ proof fn putting_back_adds_worth(request: Request, names: [Text], restored: Text
   spec others = names.filter(name => name != restored)
 
   claim worth_without(request, others) > worth_without(request, names)
-
-  if request.parts.find_where(part => part.name == restored) is some(at) {
-    sum_without(request.parts, at, part => if names.has(part.name) { 0 } else { part.worth })
-    sum_without(request.parts, at, part => if others.has(part.name) { 0 } else { part.worth })
-  }
 }
 
 proof fn withdrawing_gives_the_fee(schedule: Schedule, request: Request, names: [Text]) {

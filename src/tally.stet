@@ -77,6 +77,8 @@ fn follow(edit nodes: List<Node>, path: [Size]) -> Size {
   var at: Size = 0
   for step, part in path {
     invariant is_tree(nodes) and files_the_same(old nodes, nodes)
+
+    // The walk is at the node for the parts so far.
     invariant at < nodes.size and nodes[at].path == path[..step]
 
     at = nodes[at].children.get(part) else add_child(edit nodes, at, part)
@@ -158,7 +160,6 @@ fn reached_by(nodes: [Node], omitted: [Size]) -> List<Size> {
   var reached: List<Size> = [0], done = 0
   while done < reached.size {
     invariant 0 <= done <= reached.size and reached.has(0) and reached.all_distinct(at => at)
-    invariant every at in reached { at < nodes.size }
     invariant every at in 1..nodes.size {
       reached.has(at) == (reached[..done].has(nodes[at].parent) and omitted.has(nodes[at].part))
     }

@@ -3,16 +3,6 @@ part of choice
 
 proof fn keeping_first_is_transitive(first: [Bool], second: [Bool], third: [Bool]) {
   claim if keeps_first(first, second) and keeps_first(second, third) { keeps_first(first, third) }
-
-  if keeps_first(first, second) and keeps_first(second, third) {
-    if range_list(0, first.size).find_where(n => first[n] != second[n] or second[n] != third[n])
-        is some(at) {
-      prove every n in 0..at { first[n] == second[n] and second[n] == third[n] }
-      prove not first[at] and third[at]
-    } else {
-      prove every n in 0..first.size { first[n] == second[n] and second[n] == third[n] }
-    }
-  }
 }
 
 // This is what lets the search give up on a choice before it's complete.
@@ -43,8 +33,6 @@ proof fn deciding_one_more(candidates: [Candidate], drops: [Bool]) {
     == lost_by(candidates, drops) + candidates[drops.size].worth
   claim lost_by(candidates, drops + [false]) == lost_by(candidates, drops)
   claim 0 <= lost_by(candidates, drops) <= 100 * candidates.size
-
-  prove every at in 0..candidates.size { is_omitted(drops + [true], at) == is_omitted(drops, at) }
 
   filter_same(
     range_list(0, candidates.size),

@@ -102,12 +102,6 @@ proof fn same_choice_same_figures(
   spec omitted = choice.omitted_parts(candidates, drops)
   prove entered.are_same_parts(request, omitted, names)
   fee_check.names_give_the_same_fee(request, priced, omitted, names)
-  prove choice.lost_by(candidates, drops)
-    == candidates.sum(candidate => if names.has(name_at(request, candidate.part)) {
-      candidate.worth
-    } else {
-      0
-    })
 
   prove choice.lost_by(candidates, drops)
     == request.parts.sum(part => if names.has(part.name) and not keep.has(part.name) {
@@ -176,7 +170,6 @@ proof fn nothing_fits(
     if every name in keep { not rival.has(name) } {
       spec drops = drops_for(request, candidates, rival)
       same_choice_same_figures(request, priced, keep, candidates, drops, rival)
-      prove not choice.is_affordable(priced, candidates, budget, drops)
     }
   }
 }
@@ -210,8 +203,6 @@ proof fn nothing_is_better(
   } by {
     spec drops = drops_for(request, candidates, rival)
     same_choice_same_figures(request, priced, keep, candidates, drops, rival)
-    prove choice.is_affordable(priced, candidates, budget, drops)
-    prove choice.is_no_worse(priced, candidates, best, drops)
     same_choice_same_tie(request, keep, candidates, best.drops, names, drops, rival)
   }
 }

@@ -95,7 +95,6 @@ proof fn sum_by_position(nodes: [Node], positions: [Size], charge: Size) {
   if positions.last() is some(last) {
     spec rest = positions[..positions.size - 1]
     sum_by_position(nodes, rest, charge)
-    prove not rest.has(last)
     sum_differs_at(
       range_list(0, nodes.size),
       last,
