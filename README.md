@@ -1,7 +1,8 @@
 # Public Records Fee Check
 
 A library that recomputes an agency's fee for a records request, compares it with the agency's
-quote, and shows which parts of the request drive the cost. A small command drives it.
+quote, and shows which parts of the request drive the cost. Given a budget, it finds the best
+request that fits. A small command drives it.
 
 It removes the work that the requester's category doesn't owe, takes off the free time and pages,
 rounds the labor that's left, and waives a fee that's below the threshold. It knows no law of its
@@ -41,9 +42,32 @@ is what withdrawing them leaves:
     tmp/fee-check examples/schedule.json examples/request.json \
       --without "Mayor's email" --without "Deputy's email"
 
-It exits with 0 after a report, whatever the quote was, with 1 for a mistake in the schedule, the
-request or a part's name, with 2 for a wrong option or a file that can't be read, and with 3 if the
-output was lost.
+It exits with 0 after a report, whatever the quote was and even if no plan fits. It exits with 1 for a
+mistake in the schedule, the request or a part's name, or too many parts to plan for, with 2 for a
+wrong option or a file that can't be read, and with 3 if the output was lost.
+
+## Planning for a budget
+
+    tmp/fee-check examples/schedule.json examples/request.json --budget 100
+
+This prints the report, and then:
+
+```text
+Budget: $100.00
+Plan: $34.00 (parts kept: 1 of 3; worth kept: 1 of 3)
+
+Drop            Worth  Fee if put back
+Mayor's email       1          $411.50
+Deputy's email      1          $351.50
+```
+
+The plan drops parts until the fee is at most the budget, and keeps as much worth as it can. Give a
+part a `worth` in the request to say how much you want it. Of the plans that keep the most, it's the
+cheapest. The last column is the plan's fee with that one part restored.
+
+`--keep PART` forbids dropping a part, and can be repeated. If those parts alone cost too much, you're
+told so, as in `No plan: the parts to keep cost $267.50`. Parts that `--without` withdraws go first,
+and the plan doesn't count them. At most 20 parts may be neither withdrawn nor kept.
 
 ## What to enter
 
@@ -100,13 +124,15 @@ pub fn biggest_saving(schedule_json: Str, request_json: Str) -> Text? {
 }
 ```
 
-`records_fee.narrow` withdraws parts, and `records_fee.report_text` writes the report above.
+The findings' `search_omissions` price the shared searches. `records_fee.narrow` withdraws parts, and
+`records_fee.plan` returns a plan for a budget, or else the fee for the parts to keep. `report_text`
+and `plan_text` write the text above.
 
 ## What's proved and what's tested
 
-The proofs start at a `Schedule` and a `Request`, and end at the findings that `fee_check.check`
-returns. src/entered.stet says what those records mean, and src/rules.stet says what a fee is. For
-every schedule and request, it's proved that:
+The proofs start at a `Schedule` and a `Request`, and end at what `fee_check.check` and `planner.plan`
+return. src/entered.stet says what those records mean, src/rules.stet what a fee is, and
+src/wishes.stet what the best plan is. For every schedule and request, it's proved that:
 
 - A request is refused as a mistake just when it has an unknown category, rate or part, two parts or
   two shared searches of one name, or a shared search that names no parts or names one twice. Any
@@ -125,10 +151,23 @@ every schedule and request, it's proved that:
 - A fee below the threshold is waived, and any other is owed in full.
 - Every part is listed once, with the fee that `check` gives when that part is withdrawn. The largest
   saving is first, and ties keep the request's order.
+- So is every shared search, with the fee that `check` gives when all of its parts are withdrawn, and
+  ranked in the same way.
+- A part's worth never changes a fee.
 - `fee_check.narrow` takes out just the named parts, the searches that only they needed, and the
   quote. It refuses a name that isn't a part, and a mistake anywhere in the whole request.
 - If a request can be priced, so can what's left without any of its parts, and that never costs more.
 - The gap from the quote is exact, and in the right direction.
+- A plan never costs more than the budget, and never drops a part that was to be kept.
+- No other choice within those limits keeps more worth. Ties go to the lowest fee, and then to the
+  choice that keeps the first part on which they differ. There's no plan only if no choice fits.
+- A plan's fee, each fee with a part put back, and the fee for the parts to keep when there's no plan
+  are each what `check` gives when the parts that it leaves out are withdrawn. No dropped part would
+  fit if it were put back.
+- A plan's counts of parts and worth are right, and it lists each dropped part once, in the request's
+  order.
+- A plan is refused just when `check` refuses the request, a name to keep isn't a part, or more than
+  20 parts could be dropped.
 
 It's also proved that no input makes the command panic. The proofs assume that memory and time don't
 run out, and rely on the claims of Stet's own libraries.
@@ -138,11 +177,13 @@ These are only tested:
 - Reading the JSON into those records: times, money, defaults, and refusing an unknown field or a
   number that's out of range. The records' types hold those ranges, which are checked at run time.
 - Which mistake a refusal names, and its wording.
-- The printed report, the command's exit codes, and that it passes its files and `--without` to the
-  library.
+- The printed report and plan, the command's exit codes, reading `--budget`, and that the command
+  passes its files and options to the library.
 - That another program can add the library, and that records_fee.stet passes its calls on to
-  `fee_check` and the report.
+  `fee_check`, `planner` and the report.
 - That the rules are the ones that were meant. Fees that were worked out by hand check them, and so
   does a slow model that counts every minute and page of generated requests. The report's amounts
-  are compared with that model too.
-- Size. A script runs the built command on a request of 100,000 parts.
+  are compared with that model too, and plans with the best of all its selections of five parts.
+- Size. Scripts run the built command on a request of 100,000 parts and as many searches, and on a
+  plan for 20 parts, 20 searches and a dozen rates. They check the answers, and not the time.
+  Timed by hand, the first took under a second, and the slowest such plan that was found took two.
