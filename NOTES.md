@@ -52,7 +52,7 @@ None.
 - In a shared search's list of parts, a name that has a semicolon or opens with a quote is printed in
   quotes, with its own quotes doubled.
 - A part's `worth` is a whole number from 1 to 100, and never changes a fee. Any other value is a
-  mistake, even without `--budget`.
+  mistake, even without `--budget`. So is `2.0`, as it is for pages.
 - Of the plans that keep the most worth, the one with the lowest fee is chosen. If two still tie, it's
   the one that keeps the first part, in the request's order, on which they differ.
 - A plan neither counts nor lists the parts that `--without` withdrew.
