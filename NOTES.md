@@ -1,7 +1,13 @@
 # Notes
 
 ## Open questions
-None.
+**What should an order just short of a bulk price's `from` cost?** The bulk ticket says that a smaller
+order pays the ordinary price, but that breaks rule 6. At $0.10 a page, or $0.08 from 1,000, dropping
+a part of 100 pages from an order of 1,000 would raise the fee from $80 to $90. The ticket doesn't
+name rule 6, so the rule is kept: an order that would cost more than `from` pages do in bulk is billed
+as `from` pages. Here that's 801 to 999 pages, for $80. The catch is that an agency that really
+charges $90 for 900 pages is shown as $10 too high. If you want its figure, rule 6 has to go, savings
+can be negative, and the search for a plan has to change, since it relies on that rule.
 
 ## Rules that must always hold
 1. Work that my category doesn't owe adds exactly nothing to my fee, and uses none of my allowances.
@@ -17,6 +23,8 @@ None.
 11. No other choice within those limits keeps more worth, and I'm told that there's no plan only if
     there's none.
 12. Each fee shown for a plan or a shared search is just what withdrawing those parts would give.
+13. A bulk price never makes my fee higher than it would be without one.
+14. A schedule with no bulk prices gives every answer that it did before there were any.
 
 ## Other rules
 - The highest rate is free first, unless the schedule says otherwise.
@@ -32,6 +40,12 @@ None.
 - A fee that equals the threshold is owed. For a schedule that waives "$25.00 or less", enter 25.01.
 - Each line of the bill, which is one kind of work at one rate, is rounded to the nearest cent, and
   half a cent up. The threshold is tested on the sum of those lines.
+- A kind of copy is at its bulk price, for all of its billed pages, once the request has `from` of them
+  after the free pages. Free pages go by the ordinary prices, and so does a line's place on the bill.
+- A smaller order is billed as `from` pages at the bulk price only if that makes its line at least a
+  cent cheaper, whether or not the fee is then waived. Its line reads `(bulk)`, with `from` as Billed.
+- A wrong bulk price is refused whatever the request and its category, and also in a schedule that's
+  built in code. A `from` of `1000.0` is wrong, as it is for pages.
 - Rounding labor to the `nearest` step takes half a step up.
 - Parts that save the same are listed in the request's order, and so are shared searches.
 - A narrowed request (`--without`) isn't compared with the quote, which was for the whole request.
