@@ -11,6 +11,8 @@ import ./src/request
 import ./src/schedule
 import ./src/tariff
 
+pub type BulkPrice = tariff.BulkPrice
+
 pub type Count = amounts.Count
 pub type Time = amounts.Time
 pub type Usd = amounts.Usd

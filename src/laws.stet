@@ -111,7 +111,8 @@ pub proof fn rounding_is_slight(rounding: Rounding, minutes: Count) {
 pub proof fn a_dollar_costs_a_dollar(charge: Charge) {
   require charge.price == 1
 
-  claim Usd.units(cost(charge, if charge.work is :copying { 1 } else { 60 })) == 1
+  claim Usd.units(cost(charge.work, charge.price, if charge.work is :copying { 1 } else { 60 }))
+    == 1
 }
 
 spec fn is_exempt(tariff: Tariff, at: Int) -> Bool {

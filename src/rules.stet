@@ -1,7 +1,8 @@
 // What a fee is, stated for the prover and in exact arithmetic. The code claims to agree with this,
 // so nothing here may call the code. Money is in cents.
+import ./amounts { Price }
 import ./estimate { Task }
-import ./tariff { Bill, Charge, Liability, Line, Rounding, Tariff }
+import ./tariff { Bill, Charge, Liability, Line, Rounding, Tariff, Work }
 
 // How much of the first `count` charges' work has this liability.
 pub spec fn demand(tariff: Tariff, workload: [Int], liability: Liability, count: Int) -> Int {
@@ -36,7 +37,8 @@ pub spec fn rounded(rounding: Rounding, minutes: Int) -> Int {
   (minutes + lift) / step * step
 }
 
-pub spec fn billed_units(tariff: Tariff, workload: [Int], at: Int) -> Int {
+// What's left to pay for after the allowance and any rounding of labor.
+pub spec fn owed_units(tariff: Tariff, workload: [Int], at: Int) -> Int {
   require 0 <= at < tariff.charges.size == workload.size
 
   charge = tariff.charges[at]
@@ -46,15 +48,39 @@ pub spec fn billed_units(tariff: Tariff, workload: [Int], at: Int) -> Int {
 }
 
 // A price's units are hundredths of a cent, for a page or for 60 minutes.
-pub spec fn cost(charge: Charge, billed: Int) -> Int {
-  exact = billed * charge.price.units
-  if charge.work is :copying { (exact + 50) / 100 } else { (exact + 3000) / 6000 }
+pub spec fn cost(work: Work, price: Price, billed: Int) -> Int {
+  exact = billed * price.units
+  if work is :copying { (exact + 50) / 100 } else { (exact + 3000) / 6000 }
+}
+
+// An order is in bulk if it's large enough, or would cost more than the smallest one that is.
+pub spec fn is_in_bulk(charge: Charge, owed: Int) -> Bool {
+  bulk = charge.bulk else return false
+  owed >= bulk.from or cost(:copying, charge.price, owed) > cost(:copying, bulk.price, bulk.from)
+}
+
+pub spec fn order_size(charge: Charge, owed: Int) -> Int {
+  if charge.bulk is some(bulk) and is_in_bulk(charge, owed) { max(owed, bulk.from) } else { owed }
+}
+
+pub spec fn order_price(charge: Charge, owed: Int) -> Price {
+  if charge.bulk is some(bulk) and is_in_bulk(charge, owed) { bulk.price } else { charge.price }
+}
+
+pub spec fn order_cost(charge: Charge, owed: Int) -> Int {
+  cost(charge.work, order_price(charge, owed), order_size(charge, owed))
+}
+
+pub spec fn billed_units(tariff: Tariff, workload: [Int], at: Int) -> Int {
+  require 0 <= at < tariff.charges.size == workload.size
+
+  order_size(tariff.charges[at], owed_units(tariff, workload, at))
 }
 
 pub spec fn line_amount(tariff: Tariff, workload: [Int], at: Int) -> Int {
   require 0 <= at < tariff.charges.size == workload.size
 
-  cost(tariff.charges[at], billed_units(tariff, workload, at))
+  order_cost(tariff.charges[at], owed_units(tariff, workload, at))
 }
 
 pub spec fn subtotal(tariff: Tariff, workload: [Int]) -> Int {
@@ -77,6 +103,7 @@ pub spec fn is_right_line(tariff: Tariff, workload: [Int], at: Int, line: Line) 
     and line.estimated == workload[at]
     and line.free == free_units(tariff, workload, at)
     and line.billed == billed_units(tariff, workload, at)
+    and line.price == order_price(tariff.charges[at], owed_units(tariff, workload, at))
     and line.amount.units == line_amount(tariff, workload, at)
 }
 

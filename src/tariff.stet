@@ -13,8 +13,18 @@ pub table Work | is_labor: Bool {
 // How much of a charge the requester owes: none, all, or what's left after an allowance.
 pub type Liability = exempt | in_full | after_free_time | after_free_pages
 
-// One thing that an agency bills for, such as searching at the rate named "clerical".
-pub data Charge { work: Work, rate: Text, price: Price, liability: Liability }
+// The price of every page of one kind, in an order of `from` pages or more.
+pub data BulkPrice { from: Int where it >= 1, price: Price where it > 0 }
+
+// One thing that an agency bills for, such as searching at the rate named "clerical". `price` is
+// the ordinary one.
+pub data Charge {
+  work: Work,
+  rate: Text,
+  price: Price,
+  liability: Liability,
+  bulk: BulkPrice? = none,
+} where bulk is not some(offer) or (work is :copying and offer.price < price)
 
 // With `nearest`, half a step rounds up.
 pub type Direction = up | nearest | down
@@ -36,9 +46,12 @@ pub data Line {
   charge: Charge,
   estimated: Count,
   free: Count,    // covered by an allowance
-  billed: Count,  // what's left to pay for, after rounding
+  billed: Count,  // what's left to pay for, after rounding labor, or pages up to a bulk order
+  price: Price,   // what it was charged at: the charge's ordinary price, or its bulk price
   amount: Amount,
 }
+
+pub fn Line.is_bulk(self) -> Bool { @price < @charge.price }
 
 // `fee` is what the requester owes: the subtotal, or nothing if that's below the threshold.
 pub data Bill { lines: List<Line>, subtotal: Amount, fee: Amount }
@@ -77,10 +90,10 @@ pub fn Tariff.bill(self, workload: [Count]) -> Bill {
     }
 
     owed = if charge.liability is :exempt { 0 } else { estimated - free }
-    billed = if charge.work.is_labor { @rounding.round(owed) } else { owed }
-    amount = charge.cost(billed)
+    (billed, price) = charge.order(if charge.work.is_labor { @rounding.round(owed) } else { owed })
+    amount = Usd.units(Int.of(cents(charge.work, price, billed)) else fail TooLarge {})
     subtotal = subtotal.checked_add(amount) else fail TooLarge {}
-    lines.push(Line { charge, estimated, free, billed, amount })
+    lines.push(Line { charge, estimated, free, billed, price, amount })
   }
 
   Bill { lines, subtotal, fee: if subtotal < @waive_below { 0 } else { subtotal } }
@@ -109,14 +122,23 @@ fn Rounding.round(self, minutes: Count) -> Count {
   minutes.checked_add(short) else fail TooLarge {}
 }
 
+// Returns how many units to bill, and at which price. An order that's short of `from` is made up to
+// it if that's cheaper, or else dropping a part could raise the fee.
+fn Charge.order(self, owed: Count) -> (Count, Price) {
+  claim result.0 == rules.order_size(self, owed) and result.1 == rules.order_price(self, owed)
+
+  bulk = @bulk else return (owed, @price)
+  if owed >= bulk.from { return (owed, bulk.price) }
+  is_bulk_cheaper = cents(@work, bulk.price, bulk.from) < cents(@work, @price, owed)
+  if is_bulk_cheaper { (bulk.from, bulk.price) } else { (owed, @price) }
+}
+
 // Rounds to the nearest cent, and half a cent up.
-fn Charge.cost(self, billed: Count) -> Amount {
-  claim if succeeds { result.units == rules.cost(self, billed) }
-  claim fails == (rules.cost(self, billed) > Int.max_value())
+fn cents(work: Work, price: Price, billed: Count) -> i128 {
+  claim result == rules.cost(work, price, billed)
 
   price_units_per_cent = 100
-  priced_per = if @work.is_labor { 60 } else { 1 }
-  cents = billed.mul_div(@price.units, priced_per * price_units_per_cent, :half_up)
-    else fail TooLarge {}
-  Usd.units(cents)
+  priced_per = if work.is_labor { 60 } else { 1 }
+  divisor = priced_per * price_units_per_cent
+  (i128(billed) * price.units + divisor / 2) / divisor
 }

@@ -84,3 +84,45 @@ test "a figure that doesn't fit is refused" {
   expect Tariff { charges: [copying(0.01), copying(0.01)] }.bill([most, 1]) fails TooLarge {}
   expect Rounding { step_minutes: 10 }.round(most) fails TooLarge {}
 }
+
+fn in_bulk(price: Price, bulk: BulkPrice, liability: Liability = :in_full) -> Tariff {
+  Tariff { charges: [Charge { ..copying(price, liability), bulk }] }
+}
+
+const from_1000 = BulkPrice { from: 1000, price: 0.08 }
+
+test "a big order is all at the bulk price, and a small one at the ordinary price" {
+  tariff = in_bulk(0.10, from_1000)
+  expect tariff.bill([1300]).lines[0] is Line { billed: 1300, price: 0.08, amount: 104, .. }
+  expect tariff.bill([1000]).lines[0] is Line { billed: 1000, price: 0.08, amount: 80, .. }
+  expect tariff.bill([700]).lines[0] is Line { billed: 700, price: 0.10, amount: 70, .. }
+  expect tariff.bill([1000]).lines[0].is_bulk() and not tariff.bill([700]).lines[0].is_bulk()
+}
+
+test "an order that would cost more than the smallest bulk order is billed as that" {
+  tariff = in_bulk(0.10, from_1000)
+  expect tariff.bill([each(801, 999)]).lines[0]
+    is Line { billed: 1000, price: 0.08, amount: 80, .. }
+  expect tariff.bill([800]).lines[0] is Line { billed: 800, price: 0.10, amount: 80, .. }
+}
+
+// Nine pages come to 9.45 cents, and ten in bulk to 9, which are the same on a bill.
+test "a small order keeps the ordinary price if bulk would save less than a cent" {
+  tariff = in_bulk(0.0105, BulkPrice { from: 10, price: 0.009 })
+  expect tariff.bill([9]).lines[0] is Line { billed: 9, price: 0.0105, amount: 0.09, .. }
+}
+
+test "free and exempt pages don't count toward a bulk price" {
+  bulk = BulkPrice { from: 10, price: 0.46 }
+  tariff = Tariff { ..in_bulk(0.50, bulk, :after_free_pages), free_pages: 100 }
+  expect [109, 110].map(pages => tariff.bill([pages]).fee) == [4.50, 4.60]
+  expect in_bulk(0.50, bulk, :exempt).bill([5000]).lines[0]
+    is Line { billed: 0, price: 0.50, amount: 0, .. }
+}
+
+test "only the price that's charged has to give a figure that fits" {
+  most = Int.max_value()
+  expect in_bulk(5, BulkPrice { from: most, price: 4 }).bill([10]).fee == 50
+  expect in_bulk(5, BulkPrice { from: most, price: 0.01 }).bill([most - 1]).fee.units == most
+  expect in_bulk(5, BulkPrice { from: most, price: 0.02 }).bill([most - 1]) fails TooLarge {}
+}
