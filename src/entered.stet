@@ -5,11 +5,23 @@ import ./estimate { Task }
 import ./request { Part, Request, SharedSearch }
 import ./rules
 import ./schedule { Category, Schedule }
-import ./tariff { Charge, Tariff, Work }
+import ./tariff { BulkPrice, Charge, Tariff, Work }
 
 // Returns none if the schedule has no such rate for this kind of work.
 pub spec fn price_of(schedule: Schedule, work: Work, rate: Text) -> Price? {
   if work is :copying { schedule.page_rates.get(rate) } else { schedule.hourly_rates.get(rate) }
+}
+
+// Only copies have bulk prices, even if a grade of staff has the same name as a kind of copy.
+pub spec fn bulk_price_of(schedule: Schedule, work: Work, rate: Text) -> BulkPrice? {
+  if work is :copying { schedule.bulk_pages.get(rate) } else { none }
+}
+
+// Each bulk price is for a kind in `page_rates`, and is below its price there.
+pub spec fn has_sound_bulk_prices(schedule: Schedule) -> Bool {
+  every kind, bulk in schedule.bulk_pages {
+    schedule.page_rates.get(kind) is some(ordinary) and bulk.price < ordinary
+  }
 }
 
 // An allowance is only for work that it covers and that has a price.
@@ -27,6 +39,7 @@ pub spec fn is_right_liability(category: Category, charge: Charge) -> Bool {
 
 pub spec fn is_right_charge(schedule: Schedule, category: Category, charge: Charge) -> Bool {
   price_of(schedule, charge.work, charge.rate) == charge.price
+    and bulk_price_of(schedule, charge.work, charge.rate) == charge.bulk
     and is_right_liability(category, charge)
 }
 

@@ -65,6 +65,7 @@ pub fn narrow(schedule: Schedule, request: Request, names: [Text]) -> Request {
 }
 
 internal fn tariff_of(schedule: Schedule, request: Request) -> Tariff {
+  if schedule.wrong_bulk_kind() is some(kind) { fail Mistake.wrong_bulk_price(kind) }
   schedule.tariff_for(request.category) else fail Mistake.unknown_category(request.category)
 }
 

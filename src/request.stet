@@ -35,7 +35,8 @@ pub fn Request.from_json(source: [u8]) -> Request fails json.Error {
   json.decode_strict<Request>(source)
 }
 
-// A request that contradicts itself or the schedule. `owner` is a part or a shared search.
+// A request that contradicts itself or the schedule, or a schedule that was built in code and
+// contradicts itself. `owner` is a part or a shared search.
 pub type Mistake =
   | unknown_category(name: Text)
   | unknown_rate(owner: Text, work: Work, rate: Text)
@@ -44,6 +45,7 @@ pub type Mistake =
   | part_named_twice(search: Text, part: Text)
   | repeated_part(name: Text)
   | repeated_search(name: Text)
+  | wrong_bulk_price(kind: Text)
 
 pub Mistake is Shown {
   fn text(self) -> Text {
@@ -58,6 +60,7 @@ pub Mistake is Shown {
       :part_named_twice(search, part) => "the search \"{search}\" names \"{part}\" twice"
       :repeated_part(name) => "two parts are named \"{name}\""
       :repeated_search(name) => "two shared searches are named \"{name}\""
+      :wrong_bulk_price(kind) => "the bulk price for \"{kind}\" isn't below a page rate for it"
     }
   }
 }

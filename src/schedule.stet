@@ -2,11 +2,12 @@
 import json { Json }
 import ./amounts { Amount, Count, Price, Time }
 import ./entered
-import ./tariff { Charge, Direction, Liability, Rounding, Tariff, Work }
+import ./tariff { BulkPrice, Charge, Direction, Liability, Rounding, Tariff, Work }
 
 pub data Schedule {
-  hourly_rates: Map<Text, Price> = Map(),  // by grade of staff, for searching and review alike
-  page_rates: Map<Text, Price> = Map(),    // by kind of copy
+  hourly_rates: Map<Text, Price> = Map(),    // by grade of staff, for searching and review alike
+  page_rates: Map<Text, Price> = Map(),      // by kind of copy
+  bulk_pages: Map<Text, BulkPrice> = Map(),  // by kind of copy
   round_labor: RoundLabor = RoundLabor { to: Time { minutes: 1 }, direction: :up },
   free_first: FreeFirst = :highest_rate,
   waive_below: Amount = 0,
@@ -32,17 +33,43 @@ pub Schedule is Json
 // An unknown field is refused, since a misspelled allowance would otherwise raise the fee
 // unnoticed.
 pub fn Schedule.from_json(source: [u8]) -> Schedule fails json.Error {
-  json.decode_strict<Schedule>(source)
+  schedule = json.decode_strict<Schedule>(source)
+  if schedule.wrong_bulk_kind() is some(kind) {
+    fail json.Error {
+      path: "bulk_pages.{kind}",
+      reason: if schedule.page_rates.has(kind) {
+        "must have a price below the one in page_rates"
+      } else {
+        "isn't in page_rates"
+      },
+    }
+  }
+
+  schedule
 }
 
-// Returns none if the schedule has no such category.
+// The first kind of copy whose bulk price isn't below an ordinary price for that kind.
+internal fn Schedule.wrong_bulk_kind(self) -> Text? {
+  claim (result is none) == entered.has_sound_bulk_prices(self)
+
+  for kind, bulk in @bulk_pages {
+    ordinary = @page_rates.get(kind) else return kind
+    if bulk.price >= ordinary { return kind }
+  }
+
+  none
+}
+
+// Returns none if the schedule has no such category, or has a wrong bulk price.
 internal fn Schedule.tariff_for(self, category_name: Str) -> Tariff? {
   claim never panics
-  claim (result is not none) == @categories.has(category_name)
+  claim (result is not none)
+    == (@categories.has(category_name) and entered.has_sound_bulk_prices(self))
   claim if result is some(tariff) and @categories.get(category_name) is some(chosen) {
     entered.is_tariff_for(self, chosen, tariff)
   }
 
+  if @wrong_bulk_kind() is not none { return none }
   category = try @categories.get(category_name)
   var charges = @charges_for(category, :search)
     + @charges_for(category, :review)
@@ -60,6 +87,8 @@ internal fn Schedule.tariff_for(self, category_name: Str) -> Tariff? {
 }
 
 fn Schedule.charges_for(self, category: Category, work: Work) -> List<Charge> {
+  proved require entered.has_sound_bulk_prices(self)
+
   claim every charge in result {
     charge.work == work and entered.is_right_charge(self, category, charge)
   }
@@ -76,6 +105,7 @@ fn Schedule.charges_for(self, category: Category, work: Work) -> List<Charge> {
     rate,
     price,
     liability: category.liability_for(work, price),
+    bulk: if work.is_labor { none } else { @bulk_pages.get(rate) },
   })
 }
 

@@ -84,6 +84,7 @@ test "what a schedule leaves out is no rates, rounding, waiver or allowance" {
   expect Schedule.from_json(`{"categories": {"firm": {"pays_for": ["review"]}}}`) == Schedule {
     hourly_rates: Map(),
     page_rates: Map(),
+    bulk_pages: Map(),
     round_labor: RoundLabor { to: Time { minutes: 1 }, direction: :up },
     free_first: :highest_rate,
     waive_below: 0,
@@ -96,4 +97,49 @@ test "a schedule's choices and fractions of a cent are read as they're written" 
   schedule = Schedule.from_json(source.replace("0.075", "0.0751"))
   expect schedule.round_labor.direction == :down and schedule.free_first == :lowest_rate
   expect schedule.page_rates.get("paper") == 0.0751
+}
+
+fn with_bulk(entries: Str) -> Text {
+  sample.replace(
+    `"waive_below"`,
+    `"bulk_pages": {ENTRIES}, "waive_below"`.replace("ENTRIES", entries),
+  )
+}
+
+test "a bulk price goes to the copies of its kind, and not to a grade of that name" {
+  source = with_bulk(`"paper": {"from": 1, "price": 0.0749}`).replace("aide", "paper")
+  charges = tariff_of(Schedule.from_json(source), "media").charges
+  expect charges.filter(charge => charge.bulk is not none).map(charge => (charge.work, charge.bulk))
+    == [(:copying, BulkPrice { from: 1, price: 0.0749 })]
+}
+
+test "a wrong bulk price is refused, with its kind" {
+  (entries, path) = each(
+    (`"paper": {"price": 0.05}`, "bulk_pages.paper.from"),
+    (`"paper": {"from": 0, "price": 0.05}`, "bulk_pages.paper.from"),
+    (`"paper": {"from": -1, "price": 0.05}`, "bulk_pages.paper.from"),
+    (`"paper": {"from": 1.5, "price": 0.05}`, "bulk_pages.paper.from"),
+    (`"paper": {"from": 1000.0, "price": 0.05}`, "bulk_pages.paper.from"),
+    (`"paper": {"from": "9", "price": 0.05}`, "bulk_pages.paper.from"),
+    (`"paper": {"from": 9}`, "bulk_pages.paper.price"),
+    (`"paper": {"from": 9, "price": 0}`, "bulk_pages.paper.price"),
+    (`"paper": {"from": 9, "price": -0.05}`, "bulk_pages.paper.price"),
+    (`"paper": {"from": 9, "price": 0.05001}`, "bulk_pages.paper.price"),
+    (`"paper": {"from": 9, "price": 0.05, "to": 99}`, "bulk_pages.paper.to"),
+    (`"paper": {"from": 9, "price": 0.075}`, "bulk_pages.paper"),
+    (`"paper": {"from": 9, "price": 0.08}`, "bulk_pages.paper"),
+    (`"paper": null`, "bulk_pages.paper"),
+    (
+      `"paper": {"from": 9, "price": 0.05}, "paper": {"from": 99, "price": 0.04}`,
+      "bulk_pages.paper",
+    ),
+    (`"paper": {"from": 9, "price": 0.05}, "clerk": {"from": 9, "price": 1}`, "bulk_pages.clerk"),
+  )
+
+  _ = Schedule.from_json(with_bulk(entries)) catch e {
+    expect e.path == path
+    return
+  }
+
+  panic("it was accepted")
 }

@@ -1,8 +1,8 @@
 // Uses the library as another program would, so it can see only what records_fee.stet exports.
 import json
 import records_fee {
-  CantPlan, Category, DroppedPart, Mistake, NoSuchPart, Omission, Part, Request, RoundLabor,
-  Schedule, SearchOmission, Share, SharedSearch, Time, TooLarge,
+  BulkPrice, CantPlan, Category, DroppedPart, Mistake, NoSuchPart, Omission, Part, Price, Request,
+  RoundLabor, Schedule, SearchOmission, Share, SharedSearch, Time, TooLarge,
 }
 
 fn schedule() -> Schedule {
@@ -74,4 +74,25 @@ test "a caller can tell each refusal from the others" {
     "Calls"
   )
   expect Request.from_json("[]") fails json.Error { .. }
+}
+
+fn with_bulk(kind: Str, price: Price) -> Schedule {
+  var terms = schedule()
+  terms.bulk_pages[kind] = BulkPrice { from: 100, price }
+  terms
+}
+
+test "a caller can tell which price a line was charged at" {
+  (pages, price, is_bulk) = each((50, Price(0.10), false), (100, Price(0.08), true))
+  lines = records_fee.check(with_bulk("paper", 0.08), request(pages)).bill.lines
+  line = lines.first_where(line => line.charge.work is :copying) else panic("paper has a line")
+  expect line.price == price and line.is_bulk() == is_bulk and line.charge.price == 0.10
+}
+
+test "a wrong bulk price is refused in a schedule that's built in code" {
+  kind = each("paper", "vellum")
+  terms = with_bulk(kind, 0.10)
+  expect records_fee.check(terms, request(0)) fails Mistake.wrong_bulk_price(kind)
+  expect records_fee.narrow(terms, request(), ["Memos"]) fails Mistake.wrong_bulk_price(kind)
+  expect records_fee.plan(terms, request(), 100) fails Mistake.wrong_bulk_price(kind)
 }
