@@ -1,7 +1,7 @@
 // Writes the findings, and any plan, for a person to read.
 import printf { replace_control_chars }
 import unicode
-import ./amounts { Amount, Count, Time }
+import ./amounts { Amount, Count, Price, Time }
 import ./fee_check { Findings, Omission, SearchOmission, Verdict }
 import ./planner { Advice, DroppedPart, Share }
 import ./request { Request }
@@ -42,8 +42,8 @@ fn bill_row(line: Line) -> List<Text> {
   is_exempt = charge.liability is :exempt
   [
     charge.work.name,
-    charge.rate,
-    unit_price(charge),
+    if line.is_bulk() { "{charge.rate} (bulk)" } else { charge.rate },
+    unit_price(charge, line.price),
     quantity(charge, line.estimated),
     if line.free == 0 { "-" } else { quantity(charge, line.free) },
     if is_exempt { "exempt" } else { quantity(charge, line.billed) },
@@ -134,9 +134,9 @@ fn titled_table(titles: List<Text>, rows: [List<Text>], alignments: [unicode.Ali
 fn dollars(amount: Amount) -> Text { "${amount.text().with_commas()}" }
 
 // Shows a fraction of a cent only if there is one.
-fn unit_price(charge: Charge) -> Text {
-  price = charge.price.text().with_commas().trim_suffix("0").trim_suffix("0")
-  if charge.work.is_labor { "${price}/h" } else { "${price}/page" }
+fn unit_price(charge: Charge, price: Price) -> Text {
+  digits = price.text().with_commas().trim_suffix("0").trim_suffix("0")
+  if charge.work.is_labor { "${digits}/h" } else { "${digits}/page" }
 }
 
 fn quantity(charge: Charge, count: Count) -> Text {

@@ -1,4 +1,3 @@
-import ./amounts { Price }
 import ./fee_check
 import ./planner { Plan }
 import ./request { Part, SharedSearch }
@@ -65,7 +64,7 @@ test "nor can any other name" {
 test "a price shows a fraction of a cent only if it has one" {
   (price, shown) = each((750, "$0.075/page"), (1, "$0.0001/page"), (10_000_000, "$1,000.00/page"))
   charge = Charge { work: :copying, rate: "", price: Price.units(price), liability: :in_full }
-  expect unit_price(charge) == shown
+  expect unit_price(charge, charge.price) == shown
 }
 
 // The report's list for a search that serves these parts.
