@@ -6,7 +6,7 @@ import ./planner { Advice, DroppedPart, Plan, Share }
 import ./report
 import ./request { Part, Request, SharedSearch }
 import ./schedule { Category, FreeFirst, RoundLabor, Schedule }
-import ./tariff { Direction, Work }
+import ./tariff { BulkPrice, Direction, Work }
 
 // There are few names, so that work often overlaps.
 type Grade = a | b | c
@@ -21,9 +21,15 @@ table Level | price: Price {
   high      | 45.55
 }
 
+const max_from = 90
+
+// A bulk price, as a share of the ordinary one. A kind of copy that costs nothing can't have one.
+data Offer { from: Int where 1 <= it <= max_from, percent: Int where 1 <= it <= 99 }
+
 data Terms {
   hourly: [Level; 3],
   per_page: [Level; 3],
+  offers: [Offer?; 3],
   step: Int where 1 <= it <= 30,
   direction: Direction,
   free_first: FreeFirst,
@@ -42,6 +48,13 @@ data Unit { work: Work, grade: Grade }
 fn Terms.price(self, unit: Unit) -> Int {
   levels = if unit.work is :copying { @per_page } else { @hourly }
   levels[Int(unit.grade)].price.units
+}
+
+fn Terms.bulk(self, grade: Grade) -> BulkPrice? {
+  offer = try @offers[Int(grade)]
+  ordinary = @price(Unit { work: :copying, grade })
+  if ordinary == 0 { return none }
+  BulkPrice { from: offer.from, price: Price.units(ordinary * offer.percent / 100) }
 }
 
 fn units_to_do(jobs: [Job], remaining: [Topic]) -> List<Unit> {
@@ -82,6 +95,23 @@ fn model_rounding(terms: Terms, minutes: Int) -> Int {
   }
 }
 
+fn model_order_cents(terms: Terms, grade: Grade, pages: Int) -> Int {
+  price = if terms.bulk(grade) is some(bulk) and pages >= bulk.from {
+    bulk.price.units
+  } else {
+    terms.price(Unit { work: :copying, grade })
+  }
+
+  (pages * price + 50) / 100
+}
+
+// Dropping a part never raises a fee, so pages cost no more than any larger order of them would.
+fn model_copying_cents(terms: Terms, grade: Grade, pages: Int) -> Int {
+  var least = model_order_cents(terms, grade, pages)
+  for more in pages..=max_from { least = min(least, model_order_cents(terms, grade, more)) }
+  least
+}
+
 fn chosen(flags: [Bool]) -> List<Work> { Work.all.filter(work => flags.get(Int(work)) == true) }
 
 fn model_fee(terms: Terms, jobs: [Job], remaining: [Topic]) -> Usd {
@@ -93,8 +123,11 @@ fn model_fee(terms: Terms, jobs: [Job], remaining: [Topic]) -> Usd {
   for work in Work.all {
     for grade in Grade.all {
       count = units.count(unit => unit == Unit { work, grade })
-      sixtieths = if work is :copying { count * 60 } else { model_rounding(terms, count) }
-      cents += (sixtieths * terms.price(Unit { work, grade }) + 3000) / 6000
+      cents += if work is :copying {
+        model_copying_cents(terms, grade, count)
+      } else {
+        (model_rounding(terms, count) * terms.price(Unit { work, grade }) + 3000) / 6000
+      }
     }
   }
 
@@ -117,6 +150,9 @@ fn schedule_of(terms: Terms) -> Schedule {
   Schedule {
     hourly_rates: rates_of(terms.hourly),
     page_rates: rates_of(terms.per_page),
+    bulk_pages: Map.of_pairs(
+      Grade.all.filter_map(grade => terms.bulk(grade).map(bulk => (Text(grade.name), bulk)))
+    ),
     round_labor: RoundLabor { to: Time { minutes: terms.step }, direction: terms.direction },
     free_first: terms.free_first,
     waive_below: Usd.units(terms.threshold_cents),
@@ -176,6 +212,24 @@ test "a narrowed request matches the model" (terms: Terms, jobs: List<Job>, gone
     fee_check.narrow(schedule_of(terms), request_of(jobs), gone.map(topic => Text(topic.name)))
   expect fee_check.check(schedule_of(terms), narrowed).bill.fee
     == model_fee(terms, jobs, Topic.all.filter(topic => not gone.has(topic)))
+}
+
+// Generated jobs are mostly labor, and seldom come near a bulk order. These are all copies.
+test "copies at bulk prices match the model" (
+  terms: Terms,
+  offers: [Offer; 3],
+  copies: List<(Topic, Grade, Units)>,
+) {
+  ordinary = Terms { ..terms, offers: [none; 3], pays_for: [true; 3] }
+  in_bulk = Terms { ..ordinary, offers: [offers[0], offers[1], offers[2]] }
+  jobs = copies.map(((topic, grade, count)) => Job.own(topic, :copying, grade, count))
+  findings = fee_check.check(schedule_of(in_bulk), request_of(jobs))
+  expect findings.bill.fee == model_fee(in_bulk, jobs, Topic.all)
+  expect findings.bill.fee <= fee_check.check(schedule_of(ordinary), request_of(jobs)).bill.fee
+  for omission in findings.omissions {
+    rest = Topic.all.filter(topic => topic.name != omission.part)
+    expect omission.fee == model_fee(in_bulk, jobs, rest) <= findings.bill.fee
+  }
 }
 
 test "a search is refused just when it names a part twice" (
