@@ -2,8 +2,8 @@
 import ./amounts { Count, Usd }
 import ./estimate { Task }
 import ./rules {
-  billed_units, cost, demand, fee, fee_without, fits, line_amount, needed_units, rounded, subtotal,
-  workload_of,
+  billed_units, cost, demand, fee, fee_without, fits, line_amount, needed_units, order_cost,
+  order_size, owed_units, rounded, subtotal, workload_of,
 }
 import ./tariff { Charge, Rounding, Tariff }
 
@@ -47,8 +47,8 @@ pub proof fn zero_rate_work_is_ignored(tariff: Tariff, ours: [Int], theirs: [Int
   }
 }
 
-// Narrowing a request never raises its fee, whatever the rounding, the allowances and the
-// threshold.
+// Narrowing a request never raises its fee, whatever the rounding, the allowances, the bulk prices
+// and the threshold.
 pub proof fn omitting_never_costs_more(
   tariff: Tariff,
   tasks: [Task],
@@ -173,5 +173,19 @@ proof fn no_line_costs_more(tariff: Tariff, less: [Int], more: [Int], at: Int) {
   prove tariff.charges[at].liability is :exempt
     or demand(tariff, less, tariff.charges[at].liability, at)
       <= demand(tariff, more, tariff.charges[at].liability, at)
-  prove 0 <= billed_units(tariff, less, at) <= billed_units(tariff, more, at)
+  prove 0 <= owed_units(tariff, less, at) <= owed_units(tariff, more, at)
+
+  smaller_order_costs_no_more(
+    tariff.charges[at],
+    owed_units(tariff, less, at),
+    owed_units(tariff, more, at),
+  )
+}
+
+// This would be false if every order that's short of `from` paid the ordinary price.
+proof fn smaller_order_costs_no_more(charge: Charge, less: Int, more: Int) {
+  require 0 <= less <= more
+
+  claim order_size(charge, less) <= order_size(charge, more)
+  claim 0 <= order_cost(charge, less) <= order_cost(charge, more)
 }
