@@ -66,6 +66,47 @@ pub proof fn omitting_never_costs_more(
   )
 }
 
+// The same charge, but perhaps without its bulk price.
+pub spec fn has_no_more_bulk(charge: Charge, plainer: Charge) -> Bool {
+  plainer == charge or plainer == Charge { ..charge, bulk: none }
+}
+
+// Taking bulk prices out of a tariff never lowers a fee, nor lets a larger request be priced.
+pub proof fn bulk_never_costs_more(tariff: Tariff, plainer: Tariff, workload: [Int]) {
+  require tariff.charges.size == plainer.charges.size == workload.size
+  require plainer == Tariff { ..tariff, charges: plainer.charges }
+  require every at, charge in tariff.charges { has_no_more_bulk(charge, plainer.charges[at]) }
+  require every units in workload { units >= 0 }
+
+  claim fee(tariff, workload) <= fee(plainer, workload)
+  claim if fits(plainer, workload) { fits(tariff, workload) }
+
+  prove every at in 0..workload.size {
+    0 <= owed_units(tariff, workload, at) == owed_units(plainer, workload, at)
+  } by {
+    spec liability = tariff.charges[at].liability
+    prove demand(tariff, workload, liability, at) == demand(plainer, workload, liability, at)
+  }
+
+  prove every at in 0..workload.size {
+    0 <= line_amount(tariff, workload, at) <= line_amount(plainer, workload, at)
+  } by {
+    bulk_order_costs_no_more(
+      tariff.charges[at],
+      plainer.charges[at],
+      owed_units(tariff, workload, at),
+    )
+  }
+
+  prove subtotal(tariff, workload) <= subtotal(plainer, workload)
+}
+
+proof fn bulk_order_costs_no_more(charge: Charge, plainer: Charge, owed: Int) {
+  require has_no_more_bulk(charge, plainer), owed >= 0
+
+  claim 0 <= order_cost(charge, owed) <= order_cost(plainer, owed)
+}
+
 // A request that can be priced whole can be priced without any of its parts.
 pub proof fn omitting_never_overflows(tariff: Tariff, tasks: [Task], omitted: [Int]) {
   require fits(tariff, workload_of(tariff, tasks, []))

@@ -1,15 +1,20 @@
 // What a requester can count on, proved of `check`, `narrow` and `plan` themselves, for any
 // schedule and request. Nothing here runs.
 import ./amounts { Amount }
-import ./entered { is_narrowed, is_sound, price_of, remains, shared_units, total_units, workload }
+import ./entered {
+  has_sound_bulk_prices, is_free_before, is_narrowed, is_tariff_for, is_sound, price_of, remains,
+  shared_units, total_units, workload,
+}
 import ./fee_check { Omission, SearchOmission, check, narrow }
 import ./laws
 import ./planner { DroppedPart, plan }
 import ./request { Mistake, Request, SharedSearch }
-import ./rules { rounded }
+import ./rules { cost, rounded }
 import ./schedule { Category, Schedule }
 import ./tariff { Charge, Line, Tariff, Work }
 import ./wishes { dropped_names, names_not_kept, worth_without }
+
+part proofs/promises
 
 // Work that the category doesn't pay for is never billed, and uses no allowance.
 pub proof fn exempt_work_is_never_billed(schedule: Schedule, request: Request) {
@@ -220,6 +225,89 @@ pub proof fn a_small_fee_is_waived(schedule: Schedule, request: Request) {
         omission.fee == 0 or omission.fee >= schedule.waive_below
       }
   }
+}
+
+// Copies that have a bulk price are charged by their own kind's pages, after the free ones. Any
+// other line, and so every line under a schedule with no bulk prices, is at its ordinary price for
+// just the work that's owed.
+pub proof fn each_line_is_at_the_right_price(schedule: Schedule, request: Request) {
+  claim if check(schedule, request) returns findings
+      and schedule.categories.get(request.category) is some(category)
+      and schedule.tariff_for(request.category) is some(tariff) {
+    every line in findings.bill.lines { is_at_the_right_price(schedule, category, tariff, line) }
+  }
+
+  if check(schedule, request) returns findings
+      and schedule.categories.get(request.category) is some(category)
+      and schedule.tariff_for(request.category) is some(tariff) {
+    prove every at, line in findings.bill.lines {
+      is_at_the_right_price(schedule, category, tariff, line)
+    } by {
+      right_line_has_the_right_price(
+        schedule,
+        category,
+        tariff,
+        workload(tariff, request, []),
+        at,
+        line,
+      )
+    }
+  }
+}
+
+spec fn is_at_the_right_price(
+  schedule: Schedule,
+  category: Category,
+  tariff: Tariff,
+  line: Line,
+) -> Bool {
+  (work, rate) = (line.charge.work, line.charge.rate)
+  ordinary = price_of(schedule, work, rate) else return false
+  left = if category.pays_for.has(work) { line.estimated - line.free } else { 0 }
+  owed = if work is :copying { left } else { rounded(tariff.rounding, left) }
+  is_ordinary = not line.is_bulk() and line.price == ordinary and line.billed == owed
+  if line.amount.units != cost(work, line.price, line.billed) { return false }
+  if work is not :copying { return is_ordinary }
+
+  bulk = schedule.bulk_pages.get(rate) else return is_ordinary
+  is_bulk = line.is_bulk() and line.price == bulk.price
+  if owed >= bulk.from { return is_bulk and line.billed == owed }
+  if cost(work, ordinary, owed) <= cost(work, bulk.price, bulk.from) { return is_ordinary }
+  is_bulk and line.billed == bulk.from
+}
+
+// A schedule with a wrong bulk price prices nothing, whether or not the request has such pages.
+pub proof fn a_wrong_bulk_price_is_refused(schedule: Schedule, request: Request, kind: Text) {
+  require schedule.bulk_pages.get(kind) is some(bulk)
+    and (schedule.page_rates.get(kind) is not some(ordinary) or bulk.price >= ordinary)
+
+  claim check(schedule, request) fails Mistake
+}
+
+// `plainer` is the same schedule without some or all of its bulk prices. Whatever that can price,
+// the schedule prices too, and for no more.
+pub proof fn a_bulk_price_never_raises_a_fee(
+  schedule: Schedule,
+  plainer: Schedule,
+  request: Request,
+) {
+  require has_sound_bulk_prices(schedule), differs_by_fewer_bulk_prices(schedule, plainer)
+  require check(plainer, request) returns _
+
+  claim check(schedule, request) returns findings
+    and findings.bill.fee <= check(plainer, request).bill.fee
+
+  if schedule.categories.get(request.category) is some(category)
+      and schedule.tariff_for(request.category) is some(ours)
+      and plainer.tariff_for(request.category) is some(theirs) {
+    bulk_moves_no_charge(schedule, plainer, category, ours, theirs)
+    fewer_bulk_prices_cost_no_less(ours, theirs, request)
+  }
+}
+
+spec fn differs_by_fewer_bulk_prices(schedule: Schedule, plainer: Schedule) -> Bool {
+  identical(plainer, Schedule { ..schedule, bulk_pages: plainer.bulk_pages })
+    and every kind, bulk in plainer.bulk_pages { schedule.bulk_pages.get(kind) == bulk }
 }
 
 // The price shown without a part is the fee for the request with that part withdrawn.
