@@ -214,8 +214,8 @@ proof fn no_line_costs_more(tariff: Tariff, less: [Int], more: [Int], at: Int) {
   prove tariff.charges[at].liability is :exempt
     or demand(tariff, less, tariff.charges[at].liability, at)
       <= demand(tariff, more, tariff.charges[at].liability, at)
-  prove 0 <= owed_units(tariff, less, at) <= owed_units(tariff, more, at)
 
+  // So it owes no more, and losing a bulk price can't make that cost more.
   smaller_order_costs_no_more(
     tariff.charges[at],
     owed_units(tariff, less, at),

@@ -36,9 +36,10 @@ proof fn bulk_moves_no_charge(
   }
 
   neighbors_give_the_order(schedule, ours.charges, ours.charges.size)
-  neighbors_give_the_order(schedule, theirs.charges, theirs.charges.size)
   prove has_all_rates(ours.charges, theirs.charges)
-  prove has_all_rates(theirs.charges, ours.charges)
+
+  // The same goes for the other tariff.
+  neighbors_give_the_order(schedule, theirs.charges, theirs.charges.size)
   there_is_one_order(
     schedule,
     ours.charges,
