@@ -5,8 +5,9 @@ quote, and shows which parts of the request drive the cost. Given a budget, it f
 request that fits. A small command drives it.
 
 It removes the work that the requester's category doesn't owe, takes off the free time and pages,
-rounds the labor that's left, and waives a fee that's below the threshold. It knows no law of its
-own: every rate and category comes from the schedule that you enter.
+rounds the labor that's left, applies any bulk prices for copies, and waives a fee that's below the
+threshold. It knows no law of its own: every rate and category comes from the schedule that you
+enter.
 
 ## Running it
 
@@ -79,6 +80,7 @@ and a rate may have four decimal places. A time is text, such as `"2h"`, `"1.5h"
 |-|-|-|
 | `hourly_rates` | The price of an hour of search or review, by grade of staff | no rates |
 | `page_rates` | The price of a page, by kind of copy | no rates |
+| `bulk_pages` | A lower **`price`** for a page, **`from`** a number of pages, by kind of copy | no bulk prices |
 | `round_labor` | **`to`** a time, in a **`direction`**: `up`, `nearest` or `down` | by the minute |
 | `free_first` | Where allowances go first: `highest_rate` or `lowest_rate` | `highest_rate` |
 | `waive_below` | A fee below this is waived | no waiver |
@@ -108,6 +110,32 @@ most. With rounding, an agency that spends the free time in another order may re
 that 2h are free, labor is rounded up to the hour, and a clerk searches for 2h 30m and a technician
 for 10m, both at $40/h. Either choice gives $80, but freeing the technician's time first gives $40.
 
+### Bulk prices
+
+    "page_rates": {"paper": 0.10, "color": 0.50},
+    "bulk_pages": {"paper": {"from": 1000, "price": 0.08}}
+
+When a request is billed for `from` or more pages of a kind, all of those pages are at the bulk
+price, and the line's Rate reads `paper (bulk)`. Each kind is counted by itself, over the whole
+request, after the free pages, which still go by the ordinary prices. The threshold is tested on the
+sum at the prices that are charged. Each fee without a part or a search, or in a plan, goes by the
+pages that are left.
+
+A smaller order pays the ordinary price, **unless that would cost more than `from` pages do in bulk.**
+Then it's billed as `from` pages, so that dropping a part never raises your fee. Here 800 pages are $80
+at the ordinary price, and 801 to 999 are billed as 1,000:
+
+```text
+Work     Rate               Price  Estimated  Free  Billed  Amount
+copying  paper (bulk)  $0.08/page        900     -   1,000  $80.00
+```
+
+An agency that doesn't do the same would quote $90 for those. NOTES.md has this as an open question.
+
+`from` is a whole number, 1 or more. `price` may have four decimal places, and must be above $0 and
+below the kind's price in `page_rates`, where the kind has to be. Anything else is a mistake in the
+schedule, even if the request has no such pages.
+
 ## Using the library
 
 Add this folder to your program with `stet add DIR desk/records_fee`, where `desk` is any scope that
@@ -128,6 +156,11 @@ The findings' `search_omissions` price the shared searches. `records_fee.narrow`
 `records_fee.plan` returns a plan for a budget, or else the fee for the parts to keep. `report_text`
 and `plan_text` write the text above.
 
+Each of the bill's lines has the `price` that it was charged at, and `is_bulk()` says whether that's
+the bulk price. Its `charge.price` is always the ordinary one. `Schedule.from_json` refuses a wrong
+bulk price. In a schedule that's built in code, one that isn't below a page rate for its kind makes
+`check`, `narrow` and `plan` fail with `Mistake.wrong_bulk_price`.
+
 ## What's proved and what's tested
 
 The proofs start at a `Schedule` and a `Request`, and end at what `fee_check.check` and `planner.plan`
@@ -135,8 +168,9 @@ return. src/entered.stet says what those records mean, src/rules.stet what a fee
 src/wishes.stet what the best plan is. For every schedule and request, it's proved that:
 
 - A request is refused as a mistake just when it has an unknown category, rate or part, two parts or
-  two shared searches of one name, or a shared search that names no parts or names one twice. Any
-  other is priced, unless a total of minutes, pages or cents doesn't fit in 64 bits.
+  two shared searches of one name, or a shared search that names no parts or names one twice, or
+  when the schedule has a bulk price that isn't below a page rate for its kind. Any other is priced,
+  unless a total of minutes, pages or cents doesn't fit in 64 bits.
 - The bill has one line for each kind of work at each of the schedule's rates, with the schedule's
   price and all the work that was entered for it. The lines, their rounding and the fee are what the
   rules say, to the cent.
@@ -148,6 +182,11 @@ src/wishes.stet what the best plan is. For every schedule and request, it's prov
   Splitting the same work among more parts doesn't change the fee.
 - Work that's priced at $0 takes no allowance, and is billed whole for $0.00 unless it's exempt. Two
   requests that differ only in such work have the same fee, if both are priced.
+- Copies are at their bulk price just when `from` or more are left to pay for, or when fewer would cost
+  more than `from` do in bulk, and then `from` are billed. Every other line is at its ordinary price,
+  for just the work that's owed, and so is every line if the schedule has no bulk prices.
+- A bulk price never raises a fee. If a request can be priced with some or all of the schedule's bulk
+  prices taken out, then it can be with them, and for no more.
 - A fee below the threshold is waived, and any other is owed in full.
 - Every part is listed once, with the fee that `check` gives when that part is withdrawn. The largest
   saving is first, and ties keep the request's order.
@@ -176,6 +215,8 @@ These are only tested:
 
 - Reading the JSON into those records: times, money, defaults, and refusing an unknown field or a
   number that's out of range. The records' types hold those ranges, which are checked at run time.
+- That a schedule with no bulk prices gives just the answers that it did before there were any. The
+  tests from before then still expect the same fees and reports.
 - Which mistake a refusal names, and its wording.
 - The printed report and plan, the command's exit codes, reading `--budget`, and that the command
   passes its files and options to the library.
