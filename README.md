@@ -163,17 +163,24 @@ bulk price. In a schedule that's built in code, one that isn't below a page rate
 
 ## What's proved and what's tested
 
-The proofs start at a `Schedule` and a `Request`, and end at what `fee_check.check` and `planner.plan`
-return. src/entered.stet says what those records mean, src/rules.stet what a fee is, and
-src/wishes.stet what the best plan is. For every schedule and request, it's proved that:
+The proofs cover the library's work, from a `Schedule` and a `Request` to what `check`, `narrow` and
+`plan` return. Reading the files and printing the answers are only tested. src/entered.stet says what
+those records mean, src/rules.stet what a fee is, and src/wishes.stet what the best plan is.
+
+**Every fee below is this library's, which bills an order just short of a bulk price's `from` as `from`
+pages when that's cheaper.** If your agency charges the ordinary price for such an order, its fee can
+be higher than the one shown. Then dropping a part can raise its fee, a fee that's shown as waived can
+be owed, and a plan can go over your budget. See [Bulk prices](#bulk-prices).
+
+For every schedule and request, it's proved that:
 
 - A request is refused as a mistake just when it has an unknown category, rate or part, two parts or
   two shared searches of one name, or a shared search that names no parts or names one twice, or
   when the schedule has a bulk price that isn't below a page rate for its kind. Any other is priced,
   unless a total of minutes, pages or cents doesn't fit in 64 bits.
-- The bill has one line for each kind of work at each of the schedule's rates, with the schedule's
-  price and all the work that was entered for it. The lines, their rounding and the fee are what the
-  rules say, to the cent.
+- The bill has one line for each kind of work at each of the schedule's rates, with all the work that
+  was entered for it. Labor is rounded as the schedule says, after the free time. Each line is rounded
+  to the nearest cent, and the fee is their sum unless it's waived.
 - Work is exempt just when the category doesn't pay for it. Exempt work is never billed, uses no
   allowance and never changes a fee.
 - A shared search is charged once, however many parts it serves, and until none of them remains.
@@ -182,27 +189,25 @@ src/wishes.stet what the best plan is. For every schedule and request, it's prov
   Splitting the same work among more parts doesn't change the fee.
 - Work that's priced at $0 takes no allowance, and is billed whole for $0.00 unless it's exempt. Two
   requests that differ only in such work have the same fee, if both are priced.
-- Copies are at their bulk price just when `from` or more are left to pay for, or when fewer would cost
-  more than `from` do in bulk, and then `from` are billed. Every other line is at its ordinary price,
-  for just the work that's owed, and so is every line if the schedule has no bulk prices.
-- A bulk price never raises a fee. If a request can be priced with some or all of the schedule's bulk
-  prices taken out, then it can be with them, and for no more.
+- If `from` or more pages of a kind are left to pay for, all of them are at its bulk price. Fewer are
+  billed as `from` pages in bulk if that's cheaper. Every other line is at its ordinary price, for
+  just the work that's owed.
+- Adding a valid bulk price to a schedule never raises a fee, and never gets a request refused.
 - A fee below the threshold is waived, and any other is owed in full.
 - Every part is listed once, with the fee that `check` gives when that part is withdrawn. The largest
   saving is first, and ties keep the request's order.
 - So is every shared search, with the fee that `check` gives when all of its parts are withdrawn, and
   ranked in the same way.
 - A part's worth never changes a fee.
-- `fee_check.narrow` takes out just the named parts, the searches that only they needed, and the
-  quote. It refuses a name that isn't a part, and a mistake anywhere in the whole request.
-- If a request can be priced, so can what's left without any of its parts, and that never costs more.
+- `narrow` takes out just the named parts, the searches that only they needed, and the quote. It
+  refuses a name that isn't a part, and a mistake anywhere in the whole request.
+- Dropping parts never raises a fee, and never gets a request refused.
 - The gap from the quote is exact, and in the right direction.
 - A plan never costs more than the budget, and never drops a part that was to be kept.
 - No other choice within those limits keeps more worth. Ties go to the lowest fee, and then to the
   choice that keeps the first part on which they differ. There's no plan only if no choice fits.
-- A plan's fee, each fee with a part put back, and the fee for the parts to keep when there's no plan
-  are each what `check` gives when the parts that it leaves out are withdrawn. No dropped part would
-  fit if it were put back.
+- Each fee in a plan is what you'd get by withdrawing the parts that it leaves out. So is the fee for
+  the parts to keep, when there's no plan. No dropped part would fit if it were put back.
 - A plan's counts of parts and worth are right, and it lists each dropped part once, in the request's
   order.
 - A plan is refused just when `check` refuses the request, a name to keep isn't a part, or more than
