@@ -44,3 +44,43 @@ the program matches them all.
 - Time. 100,000 parts and as many searches took up to 1 s. A plan for 20 parts took 0.4 s with a dozen
   rates, 1.8 s with 1,000 searches, and 4.7 s with 450 rates. Withdrawing 20,000 of 100,000 parts took
   9 s, which is far beyond a real request.
+
+## 2027-01-07, a second look (at 06b496d)
+
+**No bug found.** This review looked where the one above didn't. Its question on short orders is still
+open.
+
+### For the owner to decide
+
+**Work that's entered twice is charged twice, with no warning.** README.md and NOTES.md name both of
+these gaps, and the program does as they say. But the fee comes out too high, so a padded quote looks
+fairer than it is. Each row changes examples/request.json, whose fee is $441.50:
+
+| Input | The program |
+|-|-|
+| Mail archive's 7.5h is also entered under both of its parts, which README.md says not to do | `Fee: $1,116.50`. It can't tell this from a part's own search |
+| Contracts is entered again as `"Contracts "`, with a space at the end | `Fee: $525.50`, and two rows that both read `Contracts`. Without the space, it's refused |
+
+### What was tried
+
+- "A schedule with no bulk prices gives every answer that it does today." On 3,000 random runs with
+  `--without`, `--keep` and `--budget`, the output was byte for byte that of a build of efbf307.
+- The printed bill. With bulk prices added to those schedules, every cell, the order of the lines and
+  the waiver's words matched a separate exact model that follows NOTES.md. 823 bills had a bulk line.
+- On the same runs, shuffling the keys in both files changed nothing. `--without` gave the same report
+  and plan as a file that never had those parts.
+- Names that are empty, wide, right-to-left or like an option, or have quotes, semicolons or line
+  breaks. Each could be withdrawn, and none forged a line of the report. A kind that's itself named
+  `paper (bulk)` is priced apart from paper, though their Rate reads the same.
+- About 80 odd JSON values: huge exponents, a float's noise, lists in place of objects, nulls, a key
+  that's repeated through an escape, and a million open brackets. Each was refused or read as it
+  should be. `"1.h"` is taken as an hour.
+- Options that are misplaced, cut short or repeated (the last `--budget` wins), a folder, a link, a
+  full disk, and the report piped back in.
+- From another program: a schedule and a request come back the same from JSON, even at the largest
+  price and quote, and narrowing twice is the same as narrowing once by both names. Only `from_json`
+  refuses an unknown field. A caller's own `json.decode<Schedule>` skips a misspelled `free_page`.
+- Time. Plans for 20 parts and 20 searches, with bulk prices on 12 kinds and equal or rising worth,
+  took up to 0.6 s. One with 5,000 kept parts and as many searches took 2.4 s. A report on 1,000
+  searches of 500 parts each on average, one inside the next, took 13 s, which is far beyond a real
+  request. With 200 such searches it took 0.03 s.
