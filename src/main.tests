@@ -915,3 +915,31 @@ test "a wrong bulk price exits with 1, even if the request has no such pages" wi
     expect run_on(bulk_schedule(bulk), request) == refusal(1, "schedule: bulk_pages.{message}")
   })
 }
+
+test "a part that's entered again with a stray space is refused" with scenarios {
+  options = each("", "--without Contracts", `--without "Contracts "`, "--budget 100")
+  again = `
+    40}},
+    {"name": "Contracts ", "search": {"clerical": "3h 10m"}, "pages": {"paper": 150, "color": 40}}
+    `
+
+  with_examples(() => {
+    expect run_on(example_schedule, example_request.replace("40}}", again), options)
+      == refusal(1, `request: two parts are named "Contracts "`)
+  })
+}
+
+test "a shared search that's entered again with a stray space is refused" with scenarios {
+  name = each("Mail archive ", "Mail \u{a0}archive")
+  again = `
+    "7.5h"}
+    },
+    {"name": "NAME", "parts": ["Mayor's email", "Deputy's email"], "search": {"professional": "7.5h"}
+    `
+
+  with_examples(() => {
+    request = example_request.replace(`"7.5h"}`, again.replace("NAME", name))
+    expect run_on(example_schedule, request)
+      == refusal(1, "request: two shared searches are named \"{name}\"")
+  })
+}
