@@ -4,7 +4,7 @@ import ./amounts { Count, Price, Time, Usd }
 import ./fee_check
 import ./planner { Advice, DroppedPart, Plan, Share }
 import ./report
-import ./request { Part, Request, SharedSearch }
+import ./request { Mistake, Part, Request, SharedSearch }
 import ./schedule { Category, FreeFirst, RoundLabor, Schedule }
 import ./tariff { BulkPrice, Direction, Work }
 
@@ -251,6 +251,64 @@ test "a search is refused just when it names a part twice" (
     if is_narrowed { fee_check.narrow(schedule, request, withdrawn) } else { request },
   ) catch e {
     expect repeated.any(name => "{e}" == "the search \"ours\" names \"{name}\" twice")
+    return
+  }
+
+  expect repeated.is_empty()
+}
+
+// Names are short and mostly white space, so that they often differ in nothing else.
+table Glyph      | spelling: Str | is_space: Bool {
+  small          | "a"           | false
+  capital        | "A"           | false
+  space          | " "           | true
+  tab            | "\t"          | true
+  line_break     | "\n"          | true
+  no_break_space | "\u{a0}"      | true
+  narrow_space   | "\u{202f}"    | true
+}
+
+type Name = List<Glyph> where it.size <= 5
+
+// The name with no white space at its ends, and one space for each run of it inside.
+fn model_tidied(name: Name) -> Text {
+  var tidied = "", is_after_space = false
+  for glyph in name {
+    if not glyph.is_space {
+      if is_after_space and not tidied.is_empty() { tidied.add(" ") }
+      tidied.add(glyph.spelling)
+    }
+
+    is_after_space = glyph.is_space
+  }
+
+  tidied
+}
+
+test "two parts or searches are refused just when their names differ at most in spacing" (
+  terms: Terms,
+  names: [Name; 3],
+) {
+  spelled = names.map(name => name.map(glyph => glyph.spelling).join(""))
+  tidied = names.map(name => model_tidied(name))
+  var repeated = List<Text>()
+  for at, name in tidied {
+    if tidied.count(other => other == name) > 1 { repeated.push(spelled[at]) }
+  }
+
+  // A search may have the name of a part.
+  are_parts = each(true, false)
+  var request = Request { category: "ours", parts: spelled.map(name => Part { name }) }
+  if not are_parts {
+    request.parts.truncate(1)
+    request.shared_searches =
+      spelled.map(name => SharedSearch { name, parts: [spelled[0]], search: Map() })
+  }
+
+  _ = fee_check.check(schedule_of(terms), request) catch Mistake(mistake) {
+    expect repeated.any(
+      name => mistake == if are_parts { :repeated_part(name) } else { :repeated_search(name) }
+    )
     return
   }
 

@@ -1,5 +1,6 @@
 // What a requester can count on, proved of `check`, `narrow` and `plan` themselves, for any
 // schedule and request. Nothing here runs.
+import unicode
 import ./amounts { Amount }
 import ./entered {
   has_sound_bulk_prices, is_free_before, is_narrowed, is_tariff_for, is_sound, price_of, remains,
@@ -212,6 +213,30 @@ pub proof fn a_part_named_twice_is_refused(
 
   claim check(schedule, request) fails Mistake
   claim narrow(schedule, request, withdrawn) fails Mistake
+}
+
+// A request is never priced if two of its parts, or two of its shared searches, have names with the
+// same words, however those are spaced. Withdrawing one doesn't get it past the check.
+pub proof fn a_respaced_name_is_refused(
+  schedule: Schedule,
+  request: Request,
+  first: Size,
+  second: Size,
+  names: [Text],
+  budget: Amount,
+) {
+  spec parts = request.parts
+  spec searches = request.shared_searches
+
+  require first < second
+  require (second < parts.size
+      and unicode.words(parts[first].name) == unicode.words(parts[second].name))
+    or (second < searches.size
+      and unicode.words(searches[first].name) == unicode.words(searches[second].name))
+
+  claim check(schedule, request) fails Mistake
+  claim narrow(schedule, request, names) fails Mistake
+  claim plan(schedule, request, budget, names) fails Mistake
 }
 
 // Nobody is asked for a fee that's below the threshold, and a bill is called waived just when it
