@@ -24,7 +24,10 @@ can be negative, and the search for a plan has to change, since it relies on tha
     there's none.
 12. Each fee shown for a plan or a shared search is just what withdrawing those parts would give.
 13. A bulk price never makes my fee higher than it would be without one.
-14. A schedule with no bulk prices gives every answer that it did before there were any.
+14. A schedule with no bulk prices gives every answer that it did before there were any, unless
+    rule 15 refuses the request.
+15. A request is never priced if two of its parts, or two of its shared searches, have names that are
+    equal once white space is taken off the ends and each inner run of it counts as one space.
 
 ## Other rules
 - The highest rate is free first, unless the schedule says otherwise.
@@ -49,7 +52,9 @@ can be negative, and the search for a plan has to change, since it relies on tha
 - Rounding labor to the `nearest` step takes half a step up.
 - Parts that save the same are listed in the request's order, and so are shared searches.
 - A narrowed request (`--without`) isn't compared with the quote, which was for the whole request.
-- Names have to match exactly, in case and spacing.
+- A name that refers to a part, a rate or a category has to match exactly, in case and spacing.
+- White space is Unicode's, so it includes line breaks, but not a zero-width space or U+FEFF. Of two
+  names that differ only in that, the refusal gives the later one, as it was entered.
 - These are refused: an unknown field, category, rate or part; two parts, or two shared searches, of
   one name; a shared search with no parts; a negative number; a time that isn't whole minutes, such
   as `1.33h`; and totals that don't fit in 64 bits. Exempt work has to be valid too.

@@ -101,6 +101,10 @@ and a rate may have four decimal places. A time is text, such as `"2h"`, `"1.5h"
 
 Work at a rate of exactly $0 takes none of the free time or pages.
 
+Two parts, or two shared searches, are refused if their names are equal once white space is taken off
+the ends and each inner run of it counts as one space. That includes tabs and no-break spaces. Case
+tells names apart, and anything that refers to a part has to match its name exactly.
+
 Enter a shared search only under `shared_searches`, and not under its parts as well. NOTES.md has the
 choices that were made where agencies differ.
 

@@ -1,5 +1,6 @@
 // What a schedule and a request mean, stated for the prover in the terms that they're entered in.
 // The code claims to agree with this, so nothing here may call the code.
+import unicode
 import ./amounts { Price }
 import ./estimate { Task }
 import ./request { Part, Request, SharedSearch }
@@ -128,10 +129,11 @@ pub spec fn is_sound_search(charges: [Charge], parts: [Part], shared: SharedSear
     and every rate, _ in shared.search { has_charge(charges, :search, rate) }
 }
 
-// A request with these parts and searches has none of the mistakes that are refused.
+// A request with these parts and searches has none of the mistakes that are refused. Two of them
+// have the same name if its words are the same, however those are spaced.
 pub spec fn is_sound(charges: [Charge], parts: [Part], searches: [SharedSearch]) -> Bool {
-  parts.all_distinct(part => part.name)
-    and searches.all_distinct(shared => shared.name)
+  parts.all_distinct(part => unicode.words(part.name))
+    and searches.all_distinct(shared => unicode.words(shared.name))
     and (every part in parts { is_priced_part(charges, part) })
     and every shared in searches { is_sound_search(charges, parts, shared) }
 }

@@ -97,6 +97,7 @@ fn findings_for(request: Request, tariff: Tariff, tasks: [Task]) -> Findings {
     omissions.push(Omission { part: part.name, fee: without, saving: fee - without })
   }
 
+  prove request.parts.all_distinct(part => part.name)
   omissions.sort_by(omission => omission.fee)
   Findings {
     bill: priced.bill,
@@ -129,6 +130,7 @@ fn omit_searches(request: Request, priced: Estimate) -> List<SearchOmission> {
     omissions.push(SearchOmission { search: shared.name, parts: shared.parts, fee, saving })
   }
 
+  prove request.shared_searches.all_distinct(shared => shared.name)
   omissions.sort_by(omission => omission.fee)
   omissions
 }

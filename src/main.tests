@@ -943,3 +943,15 @@ test "a shared search that's entered again with a stray space is refused" with s
       == refusal(1, "request: two shared searches are named \"{name}\"")
   })
 }
+
+test "case tells names apart, and what refers to a part has to match its spacing" with scenarios {
+  request = example_request.replace("40}}", `40}}, {"name": "contracts ", "pages": {"paper": 10}}`)
+  with_examples(() => {
+    expect run_on(example_schedule, request).stdout.contains("Fee: $442.50\n")
+    expect run_command(`schedule request --without "contracts "`).stdout.contains("Fee: $441.50\n")
+    expect run_command("schedule request --without contracts")
+      == refusal(1, `request: there's no part "contracts" to leave out`)
+    expect run_command("schedule request --budget 100 --keep contracts")
+      == refusal(1, `request: there's no part "contracts" to keep`)
+  })
+}

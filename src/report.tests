@@ -120,7 +120,10 @@ type Name = List<Piece> where 1 <= it.size <= 4
 test "a search's list reads back as its parts" (first: Name, others: List<Name>) {
   names = ([first] + others).map(name => name.map(piece => piece.spelling).join(""))
   var distinct = List<Text>()
-  for name in names { distinct.push_unique(name) }
+  for name in names {
+    if distinct.all(other => other.trim() != name.trim()) { distinct.push(name) }
+  }
+
   expect names_in(list_for_search(distinct)) == distinct
 }
 

@@ -1,5 +1,6 @@
 // A records request and the agency's estimate of the work, as a data desk enters them.
 import json { Json }
+import unicode
 import ./amounts { Amount, Count, Time }
 import ./entered
 import ./estimate { Task }
@@ -116,36 +117,46 @@ internal fn Request.tasks(self, charges: [Charge]) -> List<Task> {
 
   index = ChargeIndex.of(charges)
   var tasks = List<Task>(), part_positions = Map<Text, Size>()
+
+  // Work that was entered twice would be charged twice. Names are compared by their words, so that
+  // a stray space can't hide a repeat.
+  var part_names = Set<List<Str>>()
   for at, part in @parts {
     invariant entered.is_sound(charges, @parts[..at], [])
     invariant every name, position in part_positions {
       position < at and @parts[position].name == name
     }
 
+    invariant every words: List<Text> {
+      part_names.has(words) == any done in @parts[..at] { unicode.words(done.name) == words }
+    }
+
     invariant every done in @parts[..at] { part_positions.has(done.name) }
     invariant every task in tasks { task.fits(charges.size, @parts.size) }
     invariant entered.lists_the_work(tasks, charges, self, @parts[..at], [])
 
-    if part_positions.has(part.name) { fail Mistake.repeated_part(part.name) }
+    if not part_names.add(unicode.words(part.name)) { fail Mistake.repeated_part(part.name) }
     part_positions[part.name] = at
     index.add_labor(edit tasks, part.name, :search, part.search, [at])
     index.add_labor(edit tasks, part.name, :review, part.review, [at])
     index.add_copying(edit tasks, part.name, part.pages, [at])
   }
 
-  var search_names = Set<Text>()
+  var search_names = Set<List<Str>>()
   for at, shared in @shared_searches {
     invariant entered.is_sound(charges, @parts, @shared_searches[..at])
-    invariant every name: Text {
-      search_names.has(name) == any done in @shared_searches[..at] { done.name == name }
+    invariant every words: List<Text> {
+      search_names.has(words)
+        == any done in @shared_searches[..at] { unicode.words(done.name) == words }
     }
 
     invariant every task in tasks { task.fits(charges.size, @parts.size) }
     invariant entered.lists_the_work(tasks, charges, self, @parts, @shared_searches[..at])
 
-    // A search that was entered twice would be charged twice.
-    if search_names.has(shared.name) { fail Mistake.repeated_search(shared.name) }
-    search_names.add(shared.name)
+    if not search_names.add(unicode.words(shared.name)) {
+      fail Mistake.repeated_search(shared.name)
+    }
+
     shared.refuse_repeats()
     parts = shared.find_parts(part_positions)
     index.add_labor(edit tasks, shared.name, :search, shared.search, parts)
