@@ -114,7 +114,8 @@ fn model_copying_cents(terms: Terms, grade: Grade, pages: Int) -> Int {
 
 fn chosen(flags: [Bool]) -> List<Work> { Work.all.filter(work => flags.get(Int(work)) == true) }
 
-fn model_fee(terms: Terms, jobs: [Job], remaining: [Topic]) -> Usd {
+// The higher fee has every kind of copy that's short of `from` at its ordinary price.
+fn model_fee(terms: Terms, jobs: [Job], remaining: [Topic], is_higher: Bool = false) -> Usd {
   var units = units_to_do(jobs, remaining).filter(unit => terms.pays_for[Int(unit.work)])
   strike_out(edit units, terms, terms.free_minutes, chosen(terms.free_time_covers))
   strike_out(edit units, terms, terms.free_pages, [:copying])
@@ -123,7 +124,9 @@ fn model_fee(terms: Terms, jobs: [Job], remaining: [Topic]) -> Usd {
   for work in Work.all {
     for grade in Grade.all {
       count = units.count(unit => unit == Unit { work, grade })
-      cents += if work is :copying {
+      cents += if work is :copying and is_higher {
+        model_order_cents(terms, grade, count)
+      } else if work is :copying {
         model_copying_cents(terms, grade, count)
       } else {
         (model_rounding(terms, count) * terms.price(Unit { work, grade }) + 3000) / 6000
@@ -399,4 +402,66 @@ test "the plan is the best of all the model's selections" (
   kept = Topic.all.filter(topic => topic == keep)
   expect planner.plan(schedule_of(terms), request, budget, kept.map(topic => Text(topic.name)))
     == model_advice(terms, jobs, wishes, budget, kept)
+}
+
+// How the fee for these topics should be printed.
+fn model_fees_text(terms: Terms, jobs: [Job], remaining: [Topic]) -> Text {
+  var fees = [false, true].map(is_higher => model_fee(terms, jobs, remaining, is_higher))
+  fees.dedup()
+  fees.map(fee => "${fee.text().with_commas()}").join(" or ")
+}
+
+// Each label opens a line of the text, and is followed by just its fees. The text ends by
+// explaining two fees just if it shows such a pair.
+fn expect_fees(text: Str, labeled: [(Text, Text)]) {
+  lines = text.lines().map(line => line.words().list().join(" ") + " ")
+  for (label, fees) in labeled {
+    line = lines.first_where(line => line.starts_with("{label} ")) else panic("there's no {label}")
+    expect line.starts_with("{label} {fees} ") and line.count(" or ") == fees.count(" or ")
+  }
+
+  expect (lines.last() is some(last) and last.starts_with("Two fees: "))
+    == labeled.any(((_, fees)) => fees.contains(" or "))
+}
+
+test "every fee that's printed comes with the higher fee, just if that differs" (
+  drawn: Terms,
+  offers: [Offer; 3],
+  copies: List<(Topic, Grade, Units)>,
+  sharers: [Topic; 2],
+  affordable: [Topic; 2],
+  keep: Topic?,
+) {
+  terms = Terms { ..drawn, offers: [offers[0], offers[1], offers[2]], pays_for: [true; 3] }
+  jobs = [Job.common(sharers[0], [sharers[1]], :a, 10)]
+    + copies.map(((topic, grade, count)) => Job.own(topic, :copying, grade, count))
+  (schedule, request) = (schedule_of(terms), request_of(jobs))
+
+  var in_report: List<(Text, Text)> = [
+    ("Fee:", model_fees_text(terms, jobs, Topic.all)),
+    ("search 0", model_fees_text(terms, jobs, Topic.all.filter(topic => not sharers.has(topic)))),
+  ]
+
+  for gone in Topic.all {
+    rest = Topic.all.filter(topic => topic != gone)
+    in_report.push((gone.name, model_fees_text(terms, jobs, rest)))
+  }
+
+  expect_fees(report.text(request, fee_check.check(schedule, request)), in_report)
+
+  budget = model_fee(terms, jobs, affordable)
+  to_keep = Topic.all.filter(topic => topic == keep)
+  advice = planner.plan(schedule, request, budget, to_keep.map(topic => Text(topic.name)))
+  in_plan: List<(Text, Text)> = if advice is :plan(plan) {
+    kept = Topic.all.filter(topic => plan.dropped.all(row => row.part != topic.name))
+    dropped = Topic.all.filter(topic => not kept.has(topic))
+
+    // A dropped part's row has its worth before its fee.
+    [(Text("Plan:"), model_fees_text(terms, jobs, kept))]
+      + dropped.map(topic => ("{topic.name} 1", model_fees_text(terms, jobs, kept + [topic])))
+  } else {
+    [("No plan: the parts to keep cost", model_fees_text(terms, jobs, to_keep))]
+  }
+
+  expect_fees(report.plan_text(budget, advice), in_plan)
 }
