@@ -1,15 +1,12 @@
 # Notes
 
 ## Open questions
-**What should an order just short of a bulk price's `from` cost?** The bulk ticket says that a smaller
-order pays the ordinary price, but that breaks rule 6. At $0.10 a page, or $0.08 from 1,000, dropping
-a part of 100 pages from an order of 1,000 would raise the fee from $80 to $90. The ticket doesn't
-name rule 6, so the rule is kept: an order that would cost more than `from` pages do in bulk is billed
-as `from` pages. Here that's 801 to 999 pages, for $80. The catch is that an agency that really
-charges $90 for 900 pages is shown as $10 too high. If you want its figure, rule 6 has to go, savings
-can be negative, and the search for a plan has to change, since it relies on that rule.
+**Does `$80.00 or more` count as a pair of fees?** The ticket doesn't say. It's taken as one, so the
+report or plan that shows it ends with the `Two fees:` paragraph. Nothing else would explain it.
 
 ## Rules that must always hold
+Where there are two fees, "fee" and "cost" mean the lower, which bills a short order in bulk.
+
 1. Work that my category doesn't owe adds exactly nothing to my fee, and uses none of my allowances.
 2. A shared search is charged once, and goes away only when none of its parts remains.
 3. I get my free hours and pages once for the request, and all that my work with a price can use.
@@ -28,6 +25,8 @@ can be negative, and the search for a plan has to change, since it relies on tha
     rule 15 refuses the request.
 15. A request is never priced if two of its parts, or two of its shared searches, have names that are
     equal once white space is taken off the ends and each inner run of it counts as one space.
+16. Whenever charging short orders at the ordinary price would change a fee that I'm shown, I'm shown
+    that fee too.
 
 ## Other rules
 - The highest rate is free first, unless the schedule says otherwise.
@@ -47,6 +46,7 @@ can be negative, and the search for a plan has to change, since it relies on tha
   after the free pages. Free pages go by the ordinary prices, and so does a line's place on the bill.
 - A smaller order is billed as `from` pages at the bulk price only if that makes its line at least a
   cent cheaper, whether or not the fee is then waived. Its line reads `(bulk)`, with `from` as Billed.
+- The higher fee has the same free pages and rounding as the lower. If both are waived, there's one fee.
 - A wrong bulk price is refused whatever the request and its category, and also in a schedule that's
   built in code. A `from` of `1000.0` is wrong, as it is for pages.
 - Rounding labor to the `nearest` step takes half a step up.

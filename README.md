@@ -132,9 +132,19 @@ at the ordinary price, and 801 to 999 are billed as 1,000:
 ```text
 Work     Rate               Price  Estimated  Free  Billed  Amount
 copying  paper (bulk)  $0.08/page        900     -   1,000  $80.00
+
+Fee: $80.00 or $90.00
+Quote: $90.00 ($10.00 more than the lower fee; the same as the higher)
 ```
 
-An agency that doesn't do the same would quote $90 for those. NOTES.md has this as an open question.
+Your agency may not do the same, so you're also shown the **higher fee** wherever it differs. That has
+every kind that's short of `from` at its ordinary price, and the threshold is tested on that sum. This
+goes for every fee in the report and the plan, and each of those ends with a line that explains the
+two fees if it shows any. A higher fee that's too large to total reads `$80.00 or more`, and the quote
+isn't compared with it.
+
+The bill, the waiver's words, the savings, the rankings and the choice of plan go by the lower fee. So
+a plan's higher fee can be over your budget.
 
 `from` is a whole number, 1 or more. `price` may have four decimal places, and must be above $0 and
 below the kind's price in `page_rates`, where the kind has to be. Anything else is a mistake in the
@@ -159,6 +169,11 @@ pub fn biggest_saving(schedule_json: Str, request_json: Str) -> Text? {
 The findings' `search_omissions` price the shared searches. `records_fee.narrow` withdraws parts, and
 `records_fee.plan` returns a plan for a budget, or else the fee for the parts to keep. `report_text`
 and `plan_text` write the text above.
+
+Each fee has its higher fee beside it: `higher_fee` in a `Bill`, an `Omission`, a `SearchOmission` and
+a `Plan`, `higher_fee_if_put_back` in a `DroppedPart`, and the second value of `:no_plan`. It's
+`:exactly(amount)`, even if the two are the same, or else `:too_large`. The findings' `higher_verdict`
+compares the quote with the bill's.
 
 Each of the bill's lines has the `price` that it was charged at, and `is_bulk()` says whether that's
 the bulk price. Its `charge.price` is always the ordinary one. `Schedule.from_json` refuses a wrong

@@ -36,6 +36,7 @@ pub type Verdict = fee_check.Verdict
 pub type Omission = fee_check.Omission
 pub type SearchOmission = fee_check.SearchOmission
 pub type Bill = tariff.Bill
+pub type HigherFee = tariff.HigherFee
 pub type Line = tariff.Line
 pub type Charge = tariff.Charge
 pub type Liability = tariff.Liability

@@ -31,7 +31,7 @@ pub fn best(priced: Estimate, candidates: [Candidate], budget: Amount) -> Choice
     }
   }
 
-  cheapest = priced.fee_without(omitted_by(candidates, []))
+  cheapest = priced.bill_without(omitted_by(candidates, [])).fee
   var best = Choice {
     drops: List.filled(candidates.size, true),
     lost: candidates.sum(candidate => candidate.worth),
@@ -74,7 +74,7 @@ pub fn best(priced: Estimate, candidates: [Candidate], budget: Amount) -> Choice
     if candidates.get(choice.drops.size) is some(next) {
       // Keeping is tried first, since it soon finds a choice that rules out most others.
       keeping = choice.drops + [false]
-      fee = priced.fee_without(omitted_by(candidates, keeping))
+      fee = priced.bill_without(omitted_by(candidates, keeping)).fee
       proof deciding_one_more(candidates, choice.drops)
       prove every rival: List<Bool> {
         if rival.size == candidates.size and choice.drops.is_prefix_of(rival) {

@@ -6,7 +6,7 @@ import ./estimate { Task }
 import ./request { Part, Request, SharedSearch }
 import ./rules
 import ./schedule { Category, Schedule }
-import ./tariff { BulkPrice, Charge, Tariff, Work }
+import ./tariff { BulkPrice, Charge, HigherFee, Tariff, Work }
 
 // Returns none if the schedule has no such rate for this kind of work.
 pub spec fn price_of(schedule: Schedule, work: Work, rate: Text) -> Price? {
@@ -172,6 +172,15 @@ pub spec fn workload(tariff: Tariff, request: Request, omitted: [Text]) -> [Int]
 
 pub spec fn fee_without(tariff: Tariff, request: Request, omitted: [Text]) -> Int {
   rules.fee(tariff, workload(tariff, request, omitted))
+}
+
+pub spec fn is_higher_without(
+  tariff: Tariff,
+  request: Request,
+  omitted: [Text],
+  higher: HigherFee,
+) -> Bool {
+  rules.stands_for(higher, rules.higher_fee(tariff, workload(tariff, request, omitted)))
 }
 
 // `narrowed` is the request as it would have been entered without the named parts. It has no quote

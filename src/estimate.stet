@@ -40,11 +40,13 @@ pub fn price(tariff: Tariff, tasks: [Task], part_count: Size) -> Estimate {
   Estimate { bill: tariff.bill(workload), tariff, tally }
 }
 
-pub fn Estimate.fee_without(self, omitted: [Size]) -> Amount {
+pub fn Estimate.bill_without(self, omitted: [Size]) -> Bill {
   claim never panics
-  claim succeeds and result.units == rules.fee_without(@tariff, @tally.tasks, omitted)
+  claim succeeds and result.fee.units == rules.fee_without(@tariff, @tally.tasks, omitted)
+  claim succeeds
+    and rules.stands_for(result.higher_fee, rules.higher_without(@tariff, @tally.tasks, omitted))
 
   workload = @tally.without(omitted)
   proof laws.omitting_never_overflows(@tariff, @tally.tasks, omitted)
-  @tariff.bill(workload).fee
+  @tariff.bill(workload)
 }

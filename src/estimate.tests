@@ -9,6 +9,8 @@ fn by_the_minute(free_minutes: Count = 0, waive_below: Amount = 0) -> Tariff {
 
 fn search(units: Count, take parts: List<Size>) -> Task { Task { charge: 0, units, parts } }
 
+fn Estimate.fee_without(self, omitted: [Size]) -> Amount { @bill_without(omitted).fee }
+
 // The fee without each of the first `count` parts in turn.
 fn Estimate.fees_without(self, count: Size) -> List<Amount> {
   List.filled_by(count, part => @fee_without([part]))

@@ -7,11 +7,12 @@ import ./laws
 import ./request { Mistake, NoSuchPart, Request, SharedSearch }
 import ./rules
 import ./schedule { Schedule }
-import ./tariff { Bill, Tariff }
+import ./tariff { Bill, HigherFee, Tariff }
 
 pub data Findings {
   bill: Bill,
   verdict: Verdict?,                       // none if there's no quote
+  higher_verdict: Verdict?,                // the same for the higher fee, unless that's too large
   omissions: List<Omission>,               // one for each part, with the largest saving first
   search_omissions: List<SearchOmission>,  // the same, for each shared search
 }
@@ -21,11 +22,17 @@ pub type Verdict = matches | too_high(by: Amount) | too_low(by: Amount)
 
 // What the request costs without one part. The savings needn't add up to the fee, since searches,
 // allowances and the threshold are shared.
-pub data Omission { part: Text, fee: Amount, saving: Amount }
+pub data Omission { part: Text, fee: Amount, higher_fee: HigherFee, saving: Amount }
 
 // What the request costs without all of a shared search's parts. Their own work goes too, and so
 // does any other search that only they need.
-pub data SearchOmission { search: Text, parts: List<Text>, fee: Amount, saving: Amount }
+pub data SearchOmission {
+  search: Text,
+  parts: List<Text>,
+  fee: Amount,
+  higher_fee: HigherFee,
+  saving: Amount,
+}
 
 // Fails with a Mistake, or with TooLarge.
 pub fn check(schedule: Schedule, request: Request) -> Findings {
@@ -93,8 +100,13 @@ fn findings_for(request: Request, tariff: Tariff, tasks: [Task]) -> Findings {
     prove entered.are_same_parts(request, [at], [part.name])
     prove rules.workload_of(tariff, tasks, [at]) == entered.workload(tariff, request, [part.name])
     proof laws.omitting_never_costs_more(tariff, tasks, [], [at])
-    without = priced.fee_without([at])
-    omissions.push(Omission { part: part.name, fee: without, saving: fee - without })
+    without = priced.bill_without([at])
+    omissions.push(Omission {
+      part: part.name,
+      fee: without.fee,
+      higher_fee: without.higher_fee,
+      saving: fee - without.fee,
+    })
   }
 
   prove request.parts.all_distinct(part => part.name)
@@ -102,6 +114,10 @@ fn findings_for(request: Request, tariff: Tariff, tasks: [Task]) -> Findings {
   Findings {
     bill: priced.bill,
     verdict: request.quote.map(quote => compare(quote, fee)),
+    higher_verdict: match priced.bill.higher_fee {
+      :exactly(higher) => request.quote.map(quote => compare(quote, higher))
+      :too_large => none
+    },
     omissions,
     search_omissions: omit_searches(request, priced),
   }
@@ -118,6 +134,7 @@ fn omit_searches(request: Request, priced: Estimate) -> List<SearchOmission> {
     invariant omissions.size == at and every done, omission in omissions {
       is_for(omission, request.shared_searches[done])
         and omission.fee.units == entered.fee_without(priced.tariff, request, omission.parts)
+        and entered.is_higher_without(priced.tariff, request, omission.parts, omission.higher_fee)
         and omission.fee + omission.saving == priced.bill.fee
     }
 
@@ -125,9 +142,14 @@ fn omit_searches(request: Request, priced: Estimate) -> List<SearchOmission> {
     prove entered.are_same_parts(request, parts, shared.parts)
     proof names_give_the_same_fee(request, priced, parts, shared.parts)
     proof laws.omitting_never_costs_more(priced.tariff, priced.tally.tasks, [], parts)
-    fee = priced.fee_without(parts)
-    saving = priced.bill.fee - fee
-    omissions.push(SearchOmission { search: shared.name, parts: shared.parts, fee, saving })
+    without = priced.bill_without(parts)
+    omissions.push(SearchOmission {
+      search: shared.name,
+      parts: shared.parts,
+      fee: without.fee,
+      higher_fee: without.higher_fee,
+      saving: priced.bill.fee - without.fee,
+    })
   }
 
   prove request.shared_searches.all_distinct(shared => shared.name)
@@ -154,6 +176,8 @@ internal proof fn names_give_the_same_fee(
 
   claim rules.fee_without(priced.tariff, priced.tally.tasks, positions)
     == entered.fee_without(priced.tariff, request, names)
+  claim rules.higher_without(priced.tariff, priced.tally.tasks, positions)
+    == rules.higher_fee(priced.tariff, entered.workload(priced.tariff, request, names))
 }
 
 pub spec fn are_right_findings(tariff: Tariff, request: Request, findings: Findings) -> Bool {
@@ -162,6 +186,10 @@ pub spec fn are_right_findings(tariff: Tariff, request: Request, findings: Findi
   rules.is_right_bill(tariff, workload, bill)
     and rules.gives_allowances(tariff, workload, bill)
     and is_right_verdict(findings.verdict, request.quote, bill.fee)
+    and (match bill.higher_fee {
+      :exactly(higher) => is_right_verdict(findings.higher_verdict, request.quote, higher)
+      :too_large => findings.higher_verdict is none
+    })
     and lists_every_part(request, omissions)
     and (every omission in omissions { is_right_omission(tariff, request, bill.fee, omission) })
     and (every at in 1..omissions.size {
@@ -185,6 +213,7 @@ spec fn is_right_omission(
   omission: Omission,
 ) -> Bool {
   omission.fee.units == entered.fee_without(tariff, request, [omission.part])
+    and entered.is_higher_without(tariff, request, [omission.part], omission.higher_fee)
     and omission.fee + omission.saving == fee
 }
 
@@ -212,6 +241,7 @@ spec fn are_right_search_omissions(
     and (every omission in omissions {
       (any shared in searches { is_for(omission, shared) })
         and omission.fee.units == entered.fee_without(tariff, request, omission.parts)
+        and entered.is_higher_without(tariff, request, omission.parts, omission.higher_fee)
         and omission.fee + omission.saving == fee
     })
     and every at in 1..omissions.size {

@@ -21,9 +21,9 @@ test "the example's fee in each category" {
 
 test "the parts are ranked by what omitting them saves" {
   expect check_example("other").omissions == [
-    Omission { part: "Mayor's email", fee: 351.50, saving: 90 },
-    Omission { part: "Contracts", fee: 357.50, saving: 84 },
-    Omission { part: "Deputy's email", fee: 411.50, saving: 30 },
+    Omission { part: "Mayor's email", fee: 351.50, higher_fee: :exactly(351.50), saving: 90 },
+    Omission { part: "Contracts", fee: 357.50, higher_fee: :exactly(357.50), saving: 84 },
+    Omission { part: "Deputy's email", fee: 411.50, higher_fee: :exactly(411.50), saving: 30 },
   ]
 }
 

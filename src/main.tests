@@ -882,9 +882,11 @@ test "dropping a part doesn't raise the fee by losing a bulk price" with scenari
     expect run_on(bulk_schedule(bulk_paper), request).stdout.ends_with("""
       Fee: $80.00
 
-      Without     Fee   Saves
-      Emails   $10.00  $70.00
-      Memos    $80.00   $0.00
+      Without               Fee   Saves
+      Emails             $10.00  $70.00
+      Memos    $80.00 or $90.00   $0.00
+
+      Two fees: the lower bills a short order of copies as a bulk order, and the higher doesn't.
 
       """)
 
@@ -892,7 +894,7 @@ test "dropping a part doesn't raise the fee by losing a bulk price" with scenari
       Work     Rate               Price  Estimated  Free  Billed  Amount
       copying  paper (bulk)  $0.08/page        900     -   1,000  $80.00
 
-      Fee: $80.00
+      Fee: $80.00 or $90.00
 
       """)
   })

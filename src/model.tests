@@ -6,7 +6,7 @@ import ./planner { Advice, DroppedPart, Plan, Share }
 import ./report
 import ./request { Mistake, Part, Request, SharedSearch }
 import ./schedule { Category, FreeFirst, RoundLabor, Schedule }
-import ./tariff { BulkPrice, Direction, Work }
+import ./tariff { BulkPrice, Direction, HigherFee, Work }
 
 // There are few names, so that work often overlaps.
 type Grade = a | b | c
@@ -137,6 +137,10 @@ fn model_fee(terms: Terms, jobs: [Job], remaining: [Topic], is_higher: Bool = fa
   Usd.units(if cents < terms.threshold_cents { 0 } else { cents })
 }
 
+fn model_higher_fee(terms: Terms, jobs: [Job], remaining: [Topic]) -> HigherFee {
+  :exactly(model_fee(terms, jobs, remaining, is_higher: true))
+}
+
 // The rates are entered against the order of their names, which mustn't matter.
 fn rates_of(levels: [Level]) -> Map<Text, Price> {
   Map.of(Grade.all.reversed(), grade => (Text(grade.name), levels[Int(grade)].price))
@@ -191,8 +195,9 @@ test "the fee and each omission match the model" (terms: Terms, jobs: List<Job>)
   expect findings.bill.fee == model_fee(terms, jobs, Topic.all)
 
   expected = Topic.all.map(omitted => {
-    fee = model_fee(terms, jobs, Topic.all.filter(topic => topic != omitted))
-    fee_check.Omission { part: omitted.name, fee, saving: findings.bill.fee - fee }
+    rest = Topic.all.filter(topic => topic != omitted)
+    (fee, higher_fee) = (model_fee(terms, jobs, rest), model_higher_fee(terms, jobs, rest))
+    fee_check.Omission { part: omitted.name, fee, higher_fee, saving: findings.bill.fee - fee }
   })
 
   expect findings.omissions == expected.sorted_by(omission => -omission.saving.units)
@@ -202,8 +207,15 @@ test "each shared search's fee matches the model" (terms: Terms, jobs: List<Job>
   request = request_of(jobs)
   whole = model_fee(terms, jobs, Topic.all)
   expected = request.shared_searches.map(shared => {
-    fee = model_fee(terms, jobs, Topic.all.filter(topic => not shared.parts.has(topic.name)))
-    fee_check.SearchOmission { search: shared.name, parts: shared.parts, fee, saving: whole - fee }
+    rest = Topic.all.filter(topic => not shared.parts.has(topic.name))
+    (fee, higher_fee) = (model_fee(terms, jobs, rest), model_higher_fee(terms, jobs, rest))
+    fee_check.SearchOmission {
+      search: shared.name,
+      parts: shared.parts,
+      fee,
+      higher_fee,
+      saving: whole - fee,
+    }
   })
 
   expect fee_check.check(schedule_of(terms), request).search_omissions
@@ -341,8 +353,9 @@ test "the printed report has all the work, and the model's figures" (
 
     if Topic.from_name(row[0]) is some(part) {
       omitted.add(part)
-      without = model_fee(terms, jobs, Topic.all.filter(topic => topic != part))
-      expect row[1..].map(word => dollars_in(word)) == [without, fee - without]
+      rest = Topic.all.filter(topic => topic != part)
+      expect row[1..row.size - 1].join(" ") == model_fees_text(terms, jobs, rest)
+      expect dollars_in(row[row.size - 1]) == fee - model_fee(terms, jobs, rest)
     }
   }
 
@@ -372,15 +385,19 @@ fn model_advice(terms: Terms, jobs: [Job], wishes: [Wish], budget: Usd, keep: [T
     kept => (-kept.sum(topic => wishes[Int(topic)]), model_fee(terms, jobs, kept))
   )
 
-  kept = ranked.first() else return :no_plan(model_fee(terms, jobs, keep))
+  kept = ranked.first()
+    else return :no_plan(model_fee(terms, jobs, keep), model_higher_fee(terms, jobs, keep))
+
   :plan(Plan {
     fee: model_fee(terms, jobs, kept),
+    higher_fee: model_higher_fee(terms, jobs, kept),
     parts: Share { kept: kept.size, total: Topic.all.size },
     worth: Share { kept: kept.sum(topic => wishes[Int(topic)]), total: wishes.sum() },
     dropped: Topic.all.filter(topic => not kept.has(topic)).map(topic => DroppedPart {
       part: topic.name,
       worth: wishes[Int(topic)],
       fee_if_put_back: model_fee(terms, jobs, kept + [topic]),
+      higher_fee_if_put_back: model_higher_fee(terms, jobs, kept + [topic]),
     }),
   })
 }

@@ -7,15 +7,17 @@ import ./fee_check
 import ./request { Mistake, Request, Worth }
 import ./rules
 import ./schedule { Schedule }
+import ./tariff { HigherFee }
 import ./wishes
 
 part proofs/planner
 
 // There's no plan if the parts to keep cost more than the budget by themselves.
-pub type Advice = plan(Plan) | no_plan(fee_to_keep: Amount)
+pub type Advice = plan(Plan) | no_plan(fee_to_keep: Amount, higher_fee_to_keep: HigherFee)
 
 pub data Plan {
   fee: Amount,
+  higher_fee: HigherFee,  // which may be over the budget
   parts: Share,
   worth: Share,
   dropped: List<DroppedPart>,  // in the request's order
@@ -24,7 +26,12 @@ pub data Plan {
 // How much a plan keeps, out of all that the request has.
 pub data Share { kept: Int, total: Int }
 
-pub data DroppedPart { part: Text, worth: Worth, fee_if_put_back: Amount }
+pub data DroppedPart {
+  part: Text,
+  worth: Worth,
+  fee_if_put_back: Amount,
+  higher_fee_if_put_back: HigherFee,
+}
 
 // Each part that could be dropped doubles the choices.
 const max_candidates = 20
@@ -76,12 +83,12 @@ fn advise(request: Request, priced: Estimate, budget: Amount, keep: [Text]) -> A
 
   candidates = candidates_in(request, keep)
   best = choice.best(priced, candidates, budget)
+  omitted = choice.omitted_by(candidates, best.drops)
   if best.fee > budget {
     proof nothing_fits(request, priced, budget, keep, candidates, best)
-    return :no_plan(best.fee)
+    return :no_plan(best.fee, priced.bill_without(omitted).higher_fee)
   }
 
-  omitted = choice.omitted_by(candidates, best.drops)
   spec names = names_at(request, omitted)
   proof names_are_the_same_choice(request, priced, keep, candidates, best.drops, omitted)
   proof same_choice_same_figures(request, priced, keep, candidates, best.drops, names)
@@ -144,15 +151,22 @@ fn describe(request: Request, priced: Estimate, best: Choice, omitted: [Size]) -
       others,
       names.filter(name => name != part.name),
     )
-    fee_if_put_back = priced.fee_without(others)
-    dropped.push(DroppedPart { part: part.name, worth: part.worth, fee_if_put_back })
+    put_back = priced.bill_without(others)
+    dropped.push(DroppedPart {
+      part: part.name,
+      worth: part.worth,
+      fee_if_put_back: put_back.fee,
+      higher_fee_if_put_back: put_back.higher_fee,
+    })
   }
 
   prove dropped.map(row => row.part) == names
+  proof fee_check.names_give_the_same_fee(request, priced, omitted, names)
 
   total_worth = request.parts.sum(part => part.worth)
   Plan {
     fee: best.fee,
+    higher_fee: priced.bill_without(omitted).higher_fee,
     parts: Share { kept: request.parts.size - dropped.size, total: request.parts.size },
     worth: Share { kept: total_worth - best.lost, total: total_worth },
     dropped,

@@ -14,18 +14,29 @@ fn plan_for(request: Request, budget: Amount, keep: [Text] = []) -> Advice {
 test "the example's plan drops both emails, and their search with them" {
   expect plan_for(example(), 100) == :plan(Plan {
     fee: 34,
+    higher_fee: :exactly(34),
     parts: Share { kept: 1, total: 3 },
     worth: Share { kept: 1, total: 3 },
     dropped: [
-      DroppedPart { part: "Mayor's email", worth: 1, fee_if_put_back: 411.50 },
-      DroppedPart { part: "Deputy's email", worth: 1, fee_if_put_back: 351.50 },
+      DroppedPart {
+        part: "Mayor's email",
+        worth: 1,
+        fee_if_put_back: 411.50,
+        higher_fee_if_put_back: :exactly(411.50),
+      },
+      DroppedPart {
+        part: "Deputy's email",
+        worth: 1,
+        fee_if_put_back: 351.50,
+        higher_fee_if_put_back: :exactly(351.50),
+      },
     ],
   })
 }
 
 test "there's no plan just when the parts to keep cost more than the budget" {
   keep: List<Text> = ["Deputy's email", "Deputy's email"]
-  expect plan_for(example(), 267.49, keep) == :no_plan(267.50)
+  expect plan_for(example(), 267.49, keep) == :no_plan(267.50, :exactly(267.50))
   expect plan_for(example(), 267.50, keep) is :plan(Plan { fee: 267.50, .. })
 }
 

@@ -467,7 +467,7 @@ pub proof fn no_plan_gives_the_fee_to_keep(
 ) {
   require names == names_not_kept(request, keep)
 
-  claim if plan(schedule, request, budget, keep) returns :no_plan(fee) {
+  claim if plan(schedule, request, budget, keep) returns :no_plan(fee, _) {
     check(schedule, narrow(schedule, request, names)).bill.fee == fee > budget
   }
 

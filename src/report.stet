@@ -5,17 +5,27 @@ import ./amounts { Amount, Count, Price, Time }
 import ./fee_check { Findings, Omission, SearchOmission, Verdict }
 import ./planner { Advice, DroppedPart, Share }
 import ./request { Request }
-import ./tariff { Bill, Charge, Line }
+import ./tariff { Bill, Charge, HigherFee, Line }
 
 // `withdrawn` names any parts that were taken out of the request before it was checked.
 pub fn text(request: Request, findings: Findings, withdrawn: [Text] = []) -> Text {
   paragraphs([
     heading(request.category, withdrawn),
     bill_table(findings.bill),
-    fee_line(findings.bill) + quote_line(request.quote, findings.verdict),
+    fee_line(findings.bill) + quote_line(request.quote, findings),
     omission_table(findings.omissions),
     shared_search_table(findings.search_omissions),
+    if report_has_two_fees(findings) { two_fees_note } else { "" },
   ])
+}
+
+const two_fees_note =
+  "Two fees: the lower bills a short order of copies as a bulk order, and the higher doesn't.\n"
+
+fn report_has_two_fees(findings: Findings) -> Bool {
+  differ(findings.bill.fee, findings.bill.higher_fee)
+    or findings.omissions.any(row => differ(row.fee, row.higher_fee))
+    or findings.search_omissions.any(row => differ(row.fee, row.higher_fee))
 }
 
 fn paragraphs(sections: [Text]) -> Text {
@@ -52,25 +62,39 @@ fn bill_row(line: Line) -> List<Text> {
 }
 
 fn fee_line(bill: Bill) -> Text {
-  if not bill.is_waived() { return "Fee: {dollars(bill.fee)}\n" }
-  "Fee: {dollars(bill.fee)} ({dollars(bill.subtotal)} is below the threshold, and is waived)\n"
+  owed = fees(bill.fee, bill.higher_fee)
+  if not bill.is_waived() { return "Fee: {owed}\n" }
+  "Fee: {owed} ({dollars(bill.subtotal)} is below the threshold, and is waived)\n"
 }
 
-fn quote_line(quote: Amount?, verdict: Verdict?) -> Text {
-  (some(quoted), some(outcome)) = (quote, verdict) else return ""
-  comparison = match outcome {
-    :matches => "the same as the fee"
-    :too_high(gap) => "{dollars(gap)} more than the fee"
-    :too_low(gap) => "{dollars(gap)} less than the fee"
+fn quote_line(quote: Amount?, findings: Findings) -> Text {
+  (some(quoted), some(verdict)) = (quote, findings.verdict) else return ""
+  bill = findings.bill
+  comparison = if differ(bill.fee, bill.higher_fee) and findings.higher_verdict is some(higher) {
+    "{relation(verdict)} the lower fee; {relation(higher)} the higher"
+  } else {
+    "{relation(verdict)} the fee"
   }
 
   "Quote: {dollars(quoted)} ({comparison})\n"
 }
 
+fn relation(verdict: Verdict) -> Text {
+  match verdict {
+    :matches => "the same as"
+    :too_high(gap) => "{dollars(gap)} more than"
+    :too_low(gap) => "{dollars(gap)} less than"
+  }
+}
+
 fn omission_table(omissions: [Omission]) -> Text {
   titled_table(
     ["Without", "Fee", "Saves"],
-    omissions.map(omission => [omission.part, dollars(omission.fee), dollars(omission.saving)]),
+    omissions.map(omission => [
+      omission.part,
+      fees(omission.fee, omission.higher_fee),
+      dollars(omission.saving),
+    ]),
     [:left, :right, :right],
   )
 }
@@ -81,7 +105,7 @@ fn shared_search_table(omissions: [SearchOmission]) -> Text {
     ["Shared search", "Fee without", "Saves", "Goes only without all of"],
     omissions.map(omission => [
       omission.search,
-      dollars(omission.fee),
+      fees(omission.fee, omission.higher_fee),
       dollars(omission.saving),
       part_list(omission.parts),
     ]),
@@ -102,16 +126,25 @@ pub fn plan_text(budget: Amount, advice: Advice) -> Text {
   paragraphs([
     "Budget: {dollars(budget)}\n" + advice_line(advice),
     if advice is :plan(plan) { drop_table(plan.dropped) } else { "" },
+    if plan_has_two_fees(advice) { two_fees_note } else { "" },
   ])
+}
+
+fn plan_has_two_fees(advice: Advice) -> Bool {
+  match advice {
+    :plan(plan) => differ(plan.fee, plan.higher_fee)
+      or plan.dropped.any(row => differ(row.fee_if_put_back, row.higher_fee_if_put_back))
+    :no_plan(fee, higher) => differ(fee, higher)
+  }
 }
 
 fn advice_line(advice: Advice) -> Text {
   match advice {
     :plan(plan) => {
       kept = "parts kept: {out_of(plan.parts)}; worth kept: {out_of(plan.worth)}"
-      "Plan: {dollars(plan.fee)} ({kept})\n"
+      "Plan: {fees(plan.fee, plan.higher_fee)} ({kept})\n"
     }
-    :no_plan(fee) => "No plan: the parts to keep cost {dollars(fee)}\n"
+    :no_plan(fee, higher) => "No plan: the parts to keep cost {fees(fee, higher)}\n"
   }
 }
 
@@ -120,7 +153,11 @@ fn out_of(share: Share) -> Text { "{share.kept.with_commas()} of {share.total.wi
 fn drop_table(dropped: [DroppedPart]) -> Text {
   titled_table(
     ["Drop", "Worth", "Fee if put back"],
-    dropped.map(row => [row.part, "{row.worth}", dollars(row.fee_if_put_back)]),
+    dropped.map(row => [
+      row.part,
+      "{row.worth}",
+      fees(row.fee_if_put_back, row.higher_fee_if_put_back),
+    ]),
     [:left, :right, :right],
   )
 }
@@ -129,6 +166,17 @@ fn drop_table(dropped: [DroppedPart]) -> Text {
 fn titled_table(titles: List<Text>, rows: [List<Text>], alignments: [unicode.Align]) -> Text {
   if rows.is_empty() { return "" }
   unicode.format_table([titles] + rows, alignments)
+}
+
+fn differ(fee: Amount, higher: HigherFee) -> Bool { higher != :exactly(fee) }
+
+// Every fee is written by this, so that none is shown without its higher fee.
+fn fees(fee: Amount, higher: HigherFee) -> Text {
+  if not differ(fee, higher) { return dollars(fee) }
+  match higher {
+    :exactly(amount) => "{dollars(fee)} or {dollars(amount)}"
+    :too_large => "{dollars(fee)} or more"
+  }
 }
 
 fn dollars(amount: Amount) -> Text { "${amount.text().with_commas()}" }

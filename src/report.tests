@@ -2,6 +2,7 @@ import ./fee_check
 import ./planner { Plan }
 import ./request { Part, SharedSearch }
 import ./schedule { Category, Schedule }
+import ./tariff { BulkPrice }
 
 const example_schedule: [u8] = embed "../examples/schedule.json"
 
@@ -130,6 +131,7 @@ test "a search's list reads back as its parts" (first: Name, others: List<Name>)
 test "a plan that drops nothing has no table, and its counts have commas" {
   plan = Plan {
     fee: 1234.50,
+    higher_fee: :exactly(1234.50),
     parts: Share { kept: 1000, total: 1000 },
     worth: Share { kept: 25_000, total: 25_000 },
     dropped: [],
@@ -143,6 +145,39 @@ test "a plan that drops nothing has no table, and its counts have commas" {
 }
 
 test "a dropped part's name can't forge a line of the plan" {
-  row = DroppedPart { part: "x\nPlan: $9", worth: 1, fee_if_put_back: 1 }
+  row = DroppedPart {
+    part: "x\nPlan: $9",
+    worth: 1,
+    fee_if_put_back: 1,
+    higher_fee_if_put_back: :exactly(1),
+  }
+
   expect not drop_table([row]).contains("\nPlan:")
+}
+
+fn bulk_report_on(request: Request, bulk: BulkPrice) -> Text {
+  var schedule = Schedule.from_json(example_schedule)
+  schedule.bulk_pages["paper"] = bulk
+  text(request, fee_check.check(schedule, request))
+}
+
+test "a quote is compared with both fees, wherever it falls" {
+  (quote, comparison) = each(
+    (70, "$10.00 less than the lower fee; $20.00 less than the higher"),
+    (80, "the same as the lower fee; $10.00 less than the higher"),
+    (84, "$4.00 more than the lower fee; $6.00 less than the higher"),
+    (95, "$15.00 more than the lower fee; $5.00 more than the higher"),
+  )
+
+  request = copies("Memos", 1000, Amount.units(quote * 100))
+  expect bulk_report_on(request, BulkPrice { from: 1000, price: 0.08 })
+    .contains("Fee: $80.00 or $90.00\nQuote: ${quote}.00 ({comparison})\n")
+}
+
+test "a higher fee that's too large reads \"or more\", and isn't compared with the quote" {
+  pages = 1_000_000_000_000_000_000
+  report = bulk_report_on(copies("Memos", pages, 0), BulkPrice { from: pages, price: 0.0001 })
+  fee = "$100,000,000,000,000.00"
+  expect report.contains("Fee: {fee} or more\nQuote: $0.00 ({fee} less than the fee)\n")
+  expect report.ends_with("\n\n{two_fees_note}")
 }

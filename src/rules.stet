@@ -2,7 +2,7 @@
 // so nothing here may call the code. Money is in cents.
 import ./amounts { Price }
 import ./estimate { Task }
-import ./tariff { Bill, Charge, Liability, Line, Rounding, Tariff, Work }
+import ./tariff { Bill, Charge, HigherFee, Liability, Line, Rounding, Tariff, Work }
 
 // How much of the first `count` charges' work has this liability.
 pub spec fn demand(tariff: Tariff, workload: [Int], liability: Liability, count: Int) -> Int {
@@ -96,6 +96,30 @@ pub spec fn fee(tariff: Tariff, workload: [Int]) -> Int {
   if total < tariff.waive_below.units { 0 } else { total }
 }
 
+// For the higher fee, only an order that reaches `from` is at the bulk price.
+pub spec fn higher_amount(tariff: Tariff, workload: [Int], at: Int) -> Int {
+  require 0 <= at < tariff.charges.size == workload.size
+
+  (charge, owed) = (tariff.charges[at], owed_units(tariff, workload, at))
+  price = if charge.bulk is some(bulk) and owed >= bulk.from { bulk.price } else { charge.price }
+  cost(charge.work, price, owed)
+}
+
+pub spec fn higher_fee(tariff: Tariff, workload: [Int]) -> Int {
+  require tariff.charges.size == workload.size
+
+  total = range_list(0, workload.size).sum(at => higher_amount(tariff, workload, at))
+  if total < tariff.waive_below.units { 0 } else { total }
+}
+
+// A higher fee is given exactly, unless it doesn't fit in 64 bits.
+pub spec fn stands_for(higher: HigherFee, cents: Int) -> Bool {
+  match higher {
+    :exactly(amount) => amount.units == cents
+    :too_large => cents > Int.max_value()
+  }
+}
+
 pub spec fn is_right_line(tariff: Tariff, workload: [Int], at: Int, line: Line) -> Bool {
   require 0 <= at < tariff.charges.size == workload.size
 
@@ -116,6 +140,7 @@ pub spec fn is_right_bill(tariff: Tariff, workload: [Int], bill: Bill) -> Bool {
 
   bill.subtotal.units == subtotal(tariff, workload)
     and bill.fee.units == fee(tariff, workload)
+    and stands_for(bill.higher_fee, higher_fee(tariff, workload))
     and bill.lines.size == tariff.charges.size
     and every at, line in bill.lines { is_right_line(tariff, workload, at, line) }
 }
@@ -156,4 +181,8 @@ pub spec fn workload_of(tariff: Tariff, tasks: [Task], omitted: [Int]) -> [Int] 
 // The fee for a request when these parts are omitted.
 pub spec fn fee_without(tariff: Tariff, tasks: [Task], omitted: [Int]) -> Int {
   fee(tariff, workload_of(tariff, tasks, omitted))
+}
+
+pub spec fn higher_without(tariff: Tariff, tasks: [Task], omitted: [Int]) -> Int {
+  higher_fee(tariff, workload_of(tariff, tasks, omitted))
 }

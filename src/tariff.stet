@@ -53,8 +53,12 @@ pub data Line {
 
 pub fn Line.is_bulk(self) -> Bool { @price < @charge.price }
 
+// What a fee comes to if the agency charges the ordinary price for every kind of copy that's short
+// of `from`. It's often the same as that fee. `too_large` doesn't fit in 64 bits.
+pub type HigherFee = exactly(Amount) | too_large
+
 // `fee` is what the requester owes: the subtotal, or nothing if that's below the threshold.
-pub data Bill { lines: List<Line>, subtotal: Amount, fee: Amount }
+pub data Bill { lines: List<Line>, subtotal: Amount, fee: Amount, higher_fee: HigherFee }
 
 pub fn Bill.is_waived(self) -> Bool { @fee < @subtotal }
 
@@ -96,7 +100,34 @@ pub fn Tariff.bill(self, workload: [Count]) -> Bill {
     lines.push(Line { charge, estimated, free, billed, price, amount })
   }
 
-  Bill { lines, subtotal, fee: if subtotal < @waive_below { 0 } else { subtotal } }
+  higher_fee = @higher_fee(lines, proof_only(workload))
+  Bill { lines, subtotal, fee: @after_waiver(subtotal), higher_fee }
+}
+
+fn Tariff.after_waiver(self, subtotal: Amount) -> Amount {
+  if subtotal < @waive_below { 0 } else { subtotal }
+}
+
+// Totals a bill's lines again, with each order that was made up to `from` at its ordinary price.
+fn Tariff.higher_fee(self, lines: [Line], workload: ProofOnly<List<Count>>) -> HigherFee {
+  proved require lines.size == workload.size == @charges.size
+  proved require every at, line in lines { rules.is_right_line(self, workload, at, line) }
+
+  claim rules.stands_for(result, rules.higher_fee(self, workload))
+
+  var subtotal: Amount = 0
+  for at, line in lines {
+    invariant subtotal.units
+      == range_list(0, at).sum(done => rules.higher_amount(self, workload, done))
+
+    owed = line.estimated - line.free
+    is_made_up = line.is_bulk() and line.billed > owed
+    amount = if is_made_up { cents(:copying, line.charge.price, owed) } else { line.amount.units }
+    prove amount == rules.higher_amount(self, workload, at)
+    subtotal = Usd.units(Int.of(amount + subtotal.units) else return :too_large)
+  }
+
+  :exactly(@after_waiver(subtotal))
 }
 
 // Takes as much of `wanted` out of an allowance as it has left, and returns how much that was.

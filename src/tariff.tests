@@ -126,3 +126,27 @@ test "only the price that's charged has to give a figure that fits" {
   expect in_bulk(5, BulkPrice { from: most, price: 0.01 }).bill([most - 1]).fee.units == most
   expect in_bulk(5, BulkPrice { from: most, price: 0.02 }).bill([most - 1]) fails TooLarge {}
 }
+
+test "the higher fee has a short order at the ordinary price, after the free pages" {
+  tariff = Tariff { ..in_bulk(0.10, from_1000, :after_free_pages), free_pages: 100 }
+  expect [900, 901, 1099, 1100].map(pages => tariff.bill([pages]).higher_fee)
+    == [:exactly(80), :exactly(80.10), :exactly(99.90), :exactly(80)]
+  expect in_bulk(0.10, from_1000, :exempt).bill([900]).higher_fee == :exactly(0)
+}
+
+test "the threshold is tested on the higher fee's own sum" {
+  tariff = Tariff { ..in_bulk(0.10, from_1000), waive_below: 90 }
+  expect tariff.bill([899]) is Bill { fee: 0, higher_fee: :exactly(0), .. }
+  expect tariff.bill([900]) is Bill { fee: 0, higher_fee: :exactly(90), .. }
+}
+
+test "a higher fee that doesn't fit refuses nothing" {
+  most = Int.max_value()
+  var tariff = in_bulk(0.01, BulkPrice { from: most, price: 0.0001 })
+  tariff.charges.push(copying(0.01))
+  expect tariff.bill([most - 1, 1]).higher_fee == :exactly(Usd.units(most))
+  expect tariff.bill([most - 1, 2]).higher_fee == :too_large
+
+  tariff.charges[0].price = Price.units(most)
+  expect tariff.bill([most - 1, 0]).higher_fee == :too_large
+}

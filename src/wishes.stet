@@ -1,7 +1,7 @@
 // What the best plan for a budget is, stated for the prover in the terms that a request is entered
 // in. The code claims to agree with this, so nothing here may call the code.
 import ./amounts { Amount }
-import ./entered { fee_without, has_part }
+import ./entered { fee_without, has_part, is_higher_without }
 import ./planner { Advice, DroppedPart, Plan }
 import ./request { Request }
 import ./tariff { Tariff }
@@ -59,9 +59,10 @@ pub spec fn is_right_row(
   names: [Text],
   row: DroppedPart,
 ) -> Bool {
+  others = names.filter(name => name != row.part)
   (any part in request.parts { part.name == row.part and part.worth == row.worth })
-    and row.fee_if_put_back.units
-      == fee_without(tariff, request, names.filter(name => name != row.part))
+    and row.fee_if_put_back.units == fee_without(tariff, request, others)
+    and is_higher_without(tariff, request, others, row.higher_fee_if_put_back)
 }
 
 // The names are in the request's order, and none is repeated.
@@ -78,6 +79,7 @@ pub spec fn is_in_order(request: Request, names: [Text]) -> Bool {
 pub spec fn is_true_to(tariff: Tariff, request: Request, plan: Plan) -> Bool {
   names = dropped_names(plan)
   plan.fee.units == fee_without(tariff, request, names)
+    and is_higher_without(tariff, request, names, plan.higher_fee)
     and plan.parts.total == request.parts.size
     and plan.parts.kept == request.parts.size - names.size
     and plan.worth.total == worth_without(request, [])
@@ -101,8 +103,9 @@ pub spec fn is_right_advice(
           is_preferred(tariff, request, dropped_names(plan), rival)
         }
       }
-    :no_plan(fee) => fee > budget
+    :no_plan(fee, higher) => fee > budget
       and fee.units == fee_without(tariff, request, names_not_kept(request, keep))
+      and is_higher_without(tariff, request, names_not_kept(request, keep), higher)
       and every rival: List<Text> { not is_allowed(tariff, request, budget, keep, rival) }
   }
 }

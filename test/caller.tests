@@ -33,12 +33,19 @@ test "a caller can build a request in code, and read its findings" {
   expect findings.bill.lines.any(line => line.charge.work is :search and line.free == 60)
   expect findings.verdict == :too_high(75)
   expect findings.omissions == [
-    Omission { part: "Logs", fee: 5, saving: 20 },
-    Omission { part: "Memos", fee: 20, saving: 5 },
+    Omission { part: "Logs", fee: 5, higher_fee: :exactly(5), saving: 20 },
+    Omission { part: "Memos", fee: 20, higher_fee: :exactly(20), saving: 5 },
   ]
 
-  expect findings.search_omissions
-    == [SearchOmission { search: "Archive", parts: ["Logs"], fee: 5, saving: 20 }]
+  expect findings.search_omissions == [
+    SearchOmission {
+      search: "Archive",
+      parts: ["Logs"],
+      fee: 5,
+      higher_fee: :exactly(5),
+      saving: 20,
+    },
+  ]
 }
 
 test "a caller can narrow a request, and print its report" {
@@ -50,10 +57,17 @@ test "a caller can narrow a request, and print its report" {
 test "a caller can plan for a budget" {
   :plan(plan) = records_fee.plan(schedule(), request(), 20, ["Logs"]) else panic("the logs fit")
   expect plan.fee == 20 and plan.worth == Share { kept: 1, total: 2 }
-  expect plan.dropped == [DroppedPart { part: "Memos", worth: 1, fee_if_put_back: 25 }]
+  expect plan.dropped == [
+    DroppedPart {
+      part: "Memos",
+      worth: 1,
+      fee_if_put_back: 25,
+      higher_fee_if_put_back: :exactly(25),
+    },
+  ]
 
   advice = records_fee.plan(schedule(), request(), 19, ["Logs"])
-  expect advice == :no_plan(20)
+  expect advice == :no_plan(20, :exactly(20))
   expect records_fee.plan_text(19, advice)
     == "Budget: $19.00\nNo plan: the parts to keep cost $20.00\n"
 }
@@ -95,4 +109,19 @@ test "a wrong bulk price is refused in a schedule that's built in code" {
   expect records_fee.check(terms, request(0)) fails Mistake.wrong_bulk_price(kind)
   expect records_fee.narrow(terms, request(), ["Memos"]) fails Mistake.wrong_bulk_price(kind)
   expect records_fee.plan(terms, request(), 100) fails Mistake.wrong_bulk_price(kind)
+}
+
+// The 90 pages are $8 as a bulk order, and $9 otherwise. The logs' search is $20.
+test "a caller can get each higher fee" {
+  (terms, asked) = (with_bulk("paper", 0.08), request(90))
+  findings = records_fee.check(terms, asked)
+  expect findings.bill.fee == 28 and findings.bill.higher_fee == records_fee.HigherFee.exactly(29)
+  expect findings.verdict == :too_high(72) and findings.higher_verdict == :too_high(71)
+  expect findings.omissions.map(row => row.higher_fee) == [:exactly(9), :exactly(20)]
+  expect findings.search_omissions[0].higher_fee == :exactly(9)
+
+  :plan(plan) = records_fee.plan(terms, asked, 8) else panic("the memos fit")
+  expect plan.fee == 8 and plan.higher_fee == :exactly(9)
+  expect plan.dropped[0].higher_fee_if_put_back == :exactly(29)
+  expect records_fee.plan(terms, asked, 7, ["Memos"]) == :no_plan(8, :exactly(9))
 }

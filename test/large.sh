@@ -40,11 +40,12 @@ grep -qxF 'Fee: $399,868.00' report
 grep -qxF 'Fee: $399,862.00' report
 
 # At a bulk price of 8 cents from just those 999,900 pages, they cost $19,998 less. Without any one
-# part they're still billed as that many, so it saves only its $1 of search.
+# part they're still billed as that many, so it saves only its $1 of search. The higher fee is then
+# the one above.
 sed 's/"page_rates"/"bulk_pages": {"paper": {"from": 999900, "price": 0.08}}, &/' schedule.json > bulk.json
 "$PROGRAM" bulk.json request.json > report
 grep -qxF 'Fee: $379,870.00' report
-[ "$(grep -c ' \$379,869\.00  \$1\.00$' report)" = 100000 ]
+[ "$(grep -c ' \$379,869\.00 or \$399,866\.00  \$1\.00$' report)" = 100000 ]
 
 # It's no slower if one part is in every search, or if every search has the same parts.
 sed 's/"parts": \["p[0-9]*",/"parts": ["p0",/' request.json > hub.json

@@ -96,6 +96,11 @@ proof fn same_choice_same_figures(
 
   claim choice.fee_of(priced, candidates, drops)
     == entered.fee_without(priced.tariff, request, names)
+  claim rules.higher_without(
+    priced.tariff,
+    priced.tally.tasks,
+    choice.omitted_parts(candidates, drops),
+  ) == rules.higher_fee(priced.tariff, entered.workload(priced.tariff, request, names))
   claim choice.lost_by(candidates, drops)
     == wishes.worth_without(request, []) - wishes.worth_without(request, names)
 
@@ -152,6 +157,15 @@ proof fn nothing_fits(
 
   claim best.fee.units
     == entered.fee_without(priced.tariff, request, wishes.names_not_kept(request, keep))
+  claim rules.higher_without(
+    priced.tariff,
+    priced.tally.tasks,
+    choice.omitted_parts(candidates, best.drops),
+  )
+    == rules.higher_fee(
+      priced.tariff,
+      entered.workload(priced.tariff, request, wishes.names_not_kept(request, keep)),
+    )
   claim every rival: List<Text> {
     not wishes.is_allowed(priced.tariff, request, budget, keep, rival)
   }
