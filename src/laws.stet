@@ -2,8 +2,8 @@
 import ./amounts { Count, Usd }
 import ./estimate { Task }
 import ./rules {
-  billed_units, cost, demand, fee, fee_without, fits, line_amount, needed_units, order_cost,
-  order_size, owed_units, rounded, subtotal, workload_of,
+  billed_units, cost, demand, fee, fee_without, fits, higher_amount, higher_fee, line_amount,
+  needed_units, order_cost, order_size, owed_units, rounded, subtotal, workload_of,
 }
 import ./tariff { Charge, Rounding, Tariff }
 
@@ -105,6 +105,26 @@ proof fn bulk_order_costs_no_more(charge: Charge, plainer: Charge, owed: Int) {
   require has_no_more_bulk(charge, plainer), owed >= 0
 
   claim 0 <= order_cost(charge, owed) <= order_cost(plainer, owed)
+}
+
+// The higher fee is never below the fee. They're the same unless an order was made up to `from`.
+pub proof fn only_a_short_order_has_two_fees(tariff: Tariff, workload: [Int]) {
+  require tariff.charges.size == workload.size
+  require every units in workload { units >= 0 }
+
+  claim fee(tariff, workload) <= higher_fee(tariff, workload)
+  claim fee(tariff, workload) == higher_fee(tariff, workload) or any at in 0..workload.size {
+    billed_units(tariff, workload, at) > owed_units(tariff, workload, at)
+  }
+
+  prove every at in 0..workload.size {
+    0 <= line_amount(tariff, workload, at) <= higher_amount(tariff, workload, at)
+  }
+
+  prove every at in 0..workload.size {
+    line_amount(tariff, workload, at) == higher_amount(tariff, workload, at)
+      or billed_units(tariff, workload, at) > owed_units(tariff, workload, at)
+  }
 }
 
 // A request that can be priced whole can be priced without any of its parts.

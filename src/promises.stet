@@ -12,7 +12,7 @@ import ./planner { DroppedPart, plan }
 import ./request { Mistake, Request, SharedSearch }
 import ./rules { cost, rounded }
 import ./schedule { Category, Schedule }
-import ./tariff { Charge, Line, Tariff, Work }
+import ./tariff { Charge, HigherFee, Line, Tariff, Work }
 import ./wishes { dropped_names, names_not_kept, worth_without }
 
 part proofs/promises
@@ -333,6 +333,47 @@ pub proof fn a_bulk_price_never_raises_a_fee(
 spec fn differs_by_fewer_bulk_prices(schedule: Schedule, plainer: Schedule) -> Bool {
   identical(plainer, Schedule { ..schedule, bulk_pages: plainer.bulk_pages })
     and every kind, bulk in plainer.bulk_pages { schedule.bulk_pages.get(kind) == bulk }
+}
+
+// The fee that's called higher is never the lower one, and nobody is shown two fees unless their
+// bill has more pages of some kind than they have to pay for.
+pub proof fn two_fees_mean_a_short_order(schedule: Schedule, request: Request) {
+  claim if check(schedule, request) returns findings {
+    bill = findings.bill
+    bill.higher_fee == :exactly(bill.fee)
+      or ((bill.higher_fee is not :exactly(higher) or higher > bill.fee)
+        and any line in bill.lines { line.is_bulk() and line.billed > line.estimated - line.free })
+  }
+
+  if check(schedule, request) returns findings
+      and schedule.tariff_for(request.category) is some(tariff) {
+    prove every at, line in findings.bill.lines {
+      rules.is_right_line(tariff, workload(tariff, request, []), at, line)
+    }
+
+    laws.only_a_short_order_has_two_fees(tariff, workload(tariff, request, []))
+  }
+}
+
+// `check` and `plan` claim `is_higher_without` of each higher fee that leaves parts out. So each is
+// the higher fee of the request with those parts withdrawn.
+pub proof fn higher_fee_is_as_if_withdrawn(
+  schedule: Schedule,
+  request: Request,
+  names: [Text],
+  higher: HigherFee,
+) {
+  require check(schedule, request) returns _
+  require every name in names { entered.has_part(request.parts, name) }
+  require schedule.tariff_for(request.category) is some(tariff)
+    and entered.is_higher_without(tariff, request, names, higher)
+
+  claim check(schedule, narrow(schedule, request, names)).bill.higher_fee == higher
+
+  if schedule.tariff_for(request.category) is some(tariff)
+      and narrow(schedule, request, names) returns narrowed {
+    narrowing_is_omitting(tariff, request, names, narrowed)
+  }
 }
 
 // The price shown without a part is the fee for the request with that part withdrawn.
