@@ -68,6 +68,8 @@ Where there are two fees, "fee" and "cost" mean the lower, which bills a short o
 - A request with several mistakes may be refused for any of them.
 - A shared search is priced with all of its remaining parts withdrawn, so their own work goes too,
   and so does any other search that only they need.
+- A shared search that has only one part left can be warned of as a double entry. So withdrawing the
+  part that differed from the search can bring on its `Check:` line.
 - In a shared search's list of parts, a name that has a semicolon or opens with a quote is printed in
   quotes, with its own quotes doubled.
 - A part's `worth` is a whole number from 1 to 100, and never changes a fee. Any other value is a
