@@ -105,8 +105,20 @@ Two parts, or two shared searches, are refused if their names are equal once whi
 the ends and each inner run of it counts as one space. That includes tabs and no-break spaces. Case
 tells names apart, and anything that refers to a part has to match its name exactly.
 
-Enter a shared search only under `shared_searches`, and not under its parts as well. NOTES.md has the
-choices that were made where agencies differ.
+Enter a shared search only under `shared_searches`, and not under its parts as well. Time in both
+places could be separate work, so it's all charged, but you may be warned after the fee and any quote:
+
+```text
+Check: Mail archive may also be entered under each of its parts
+```
+
+That's printed if the shared search has some time above zero, and every remaining part of it has
+exactly the same minutes of its own search at each grade where the shared search has time above zero.
+Other grades and the category don't matter. **It misses other double entries,** such as a search that's
+repeated under only some of its parts, split among them, or added to their own time at that grade, and
+work that's entered again under another name.
+
+NOTES.md has the choices that were made where agencies differ.
 
 The two `free_first` choices aren't the least and the most that an agency could charge. An allowance
 goes by price, then to search before review, and then by name, and isn't moved to where it would save
@@ -166,9 +178,9 @@ pub fn biggest_saving(schedule_json: Str, request_json: Str) -> Text? {
 }
 ```
 
-The findings' `search_omissions` price the shared searches. `records_fee.narrow` withdraws parts, and
-`records_fee.plan` returns a plan for a budget, or else the fee for the parts to keep. `report_text`
-and `plan_text` write the text above.
+The findings' `search_omissions` price the shared searches, and `possible_double_entries` names those
+that the report warns of. `records_fee.narrow` withdraws parts, and `records_fee.plan` returns a plan
+for a budget, or else the fee for the parts to keep. `report_text` and `plan_text` write the text above.
 
 Each fee has its higher fee beside it: `higher_fee` in a `Bill`, an `Omission`, a `SearchOmission` and
 a `Plan`, `higher_fee_if_put_back` in a `DroppedPart`, and the second value of `:no_plan`. It's

@@ -138,6 +138,21 @@ pub spec fn is_sound(charges: [Charge], parts: [Part], searches: [SharedSearch])
     and every shared in searches { is_sound_search(charges, parts, shared) }
 }
 
+// The search has some time, and wherever it does, each of its parts has just as much of its own.
+pub spec fn is_under_each_part(parts: [Part], shared: SharedSearch) -> Bool {
+  (any _, time in shared.search { time.minutes > 0 }) and every rate, time in shared.search {
+    time.minutes == 0 or every part in parts {
+      not shared.parts.has(part.name) or own_units(part, :search, rate) == time.minutes
+    }
+  }
+}
+
+pub spec fn possible_double_entries(request: Request) -> [Text] {
+  request.shared_searches
+    .filter(shared => is_under_each_part(request.parts, shared))
+    .map(shared => shared.name)
+}
+
 pub spec fn are_same_parts(request: Request, positions: [Int], names: [Text]) -> Bool {
   every at, part in request.parts { positions.has(at) == names.has(part.name) }
 }

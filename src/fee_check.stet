@@ -1,6 +1,7 @@
 // The library's core. `check` recomputes an agency's fee for a records request, compares it
 // with the agency's quote, and prices the request without each part and each shared search.
 import ./amounts { Amount, TooLarge }
+import ./double_entry
 import ./entered
 import ./estimate { Estimate, Task }
 import ./laws
@@ -15,6 +16,9 @@ pub data Findings {
   higher_verdict: Verdict?,                // the same for the higher fee, unless that's too large
   omissions: List<Omission>,               // one for each part, with the largest saving first
   search_omissions: List<SearchOmission>,  // the same, for each shared search
+
+  // The shared searches that may also be entered under each of their parts, in the request's order.
+  possible_double_entries: List<Text>,
 }
 
 // How the agency's quote compares with the recomputed fee.
@@ -120,6 +124,7 @@ fn findings_for(request: Request, tariff: Tariff, tasks: [Task]) -> Findings {
     },
     omissions,
     search_omissions: omit_searches(request, priced),
+    possible_double_entries: double_entry.suspects(request),
   }
 }
 
@@ -196,6 +201,7 @@ pub spec fn are_right_findings(tariff: Tariff, request: Request, findings: Findi
       is_ranked_before(request, omissions[at - 1], omissions[at])
     })
     and are_right_search_omissions(tariff, request, bill.fee, findings.search_omissions)
+    and findings.possible_double_entries == entered.possible_double_entries(request)
 }
 
 spec fn lists_every_part(request: Request, omissions: [Omission]) -> Bool {

@@ -12,7 +12,9 @@ pub fn text(request: Request, findings: Findings, withdrawn: [Text] = []) -> Tex
   paragraphs([
     heading(request.category, withdrawn),
     bill_table(findings.bill),
-    fee_line(findings.bill) + quote_line(request.quote, findings),
+    fee_line(findings.bill)
+      + quote_line(request.quote, findings)
+      + findings.possible_double_entries.map(search => warning_line(search)).join(""),
     omission_table(findings.omissions),
     shared_search_table(findings.search_omissions),
     if report_has_two_fees(findings) { two_fees_note } else { "" },
@@ -85,6 +87,10 @@ fn relation(verdict: Verdict) -> Text {
     :too_high(gap) => "{dollars(gap)} more than"
     :too_low(gap) => "{dollars(gap)} less than"
   }
+}
+
+fn warning_line(search: Str) -> Text {
+  "Check: {replace_control_chars(search)} may also be entered under each of its parts\n"
 }
 
 fn omission_table(omissions: [Omission]) -> Text {

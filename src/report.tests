@@ -181,3 +181,25 @@ test "a higher fee that's too large reads \"or more\", and isn't compared with t
   expect report.contains("Fee: {fee} or more\nQuote: $0.00 ({fee} less than the fee)\n")
   expect report.ends_with("\n\n{two_fees_note}")
 }
+
+// News media pay for no search, and the second saves more for anyone who does.
+test "double entries are warned of in the request's order, and can't forge a line" {
+  (category, fee) = each(("news media", "$0.00"), ("commercial", "$80.00"))
+  search = Map.of_pairs([(Text("clerical"), Time { minutes: 60 })])
+  request = Request {
+    category,
+    parts: [Part { name: "Memos", search }, Part { name: "Logs", search }],
+    shared_searches: [
+      SharedSearch { name: "x\nFee: $9", parts: ["Memos"], search },
+      SharedSearch { name: "Basement", parts: ["Memos", "Logs"], search },
+    ],
+  }
+
+  expect report_on(request).contains("""
+    Fee: {fee}
+    Check: x\u{fffd}Fee: $9 may also be entered under each of its parts
+    Check: Basement may also be entered under each of its parts
+
+    Without
+    """)
+}

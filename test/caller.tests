@@ -125,3 +125,11 @@ test "a caller can get each higher fee" {
   expect plan.dropped[0].higher_fee_if_put_back == :exactly(29)
   expect records_fee.plan(terms, asked, 7, ["Memos"]) == :no_plan(8, :exactly(9))
 }
+
+test "a caller can get the searches that may be entered twice" {
+  var asked = request()
+  expect records_fee.check(schedule(), asked).possible_double_entries.is_empty()
+
+  asked.parts[1].search = asked.shared_searches[0].search
+  expect records_fee.check(schedule(), asked).possible_double_entries == ["Archive"]
+}
