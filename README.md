@@ -178,6 +178,10 @@ pub fn biggest_saving(schedule_json: Str, request_json: Str) -> Text? {
 }
 ```
 
+**Only the library's own readers, `Schedule.from_json` and `Request.from_json`, refuse an unknown
+field.** A general reader such as `json.decode<Schedule>` skips it. If `free_pages` is misspelled
+`free_page`, that loses the free pages, and the example's $441.50 becomes $467.50.
+
 The findings' `search_omissions` price the shared searches, and `possible_double_entries` names those
 that the report warns of. `records_fee.narrow` withdraws parts, and `records_fee.plan` returns a plan
 for a budget, or else the fee for the parts to keep. `report_text` and `plan_text` write the text above.
