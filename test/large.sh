@@ -68,3 +68,15 @@ status=0
 [ "$status" = 1 ]
 [ ! -s report ]
 grep -qxF 'fee-check: repeated.json: the search "all" names "p0" twice' errors
+
+# The last part is named as the first is, but for a space.
+sed 's/"name": "p99999"/"name": " p0"/' request.json > respaced.json
+status=0
+"$PROGRAM" schedule.json respaced.json > report 2> errors || status=$?
+[ "$status" = 1 ]
+grep -qxF 'fee-check: respaced.json: two parts are named " p0"' errors
+
+# Each search now has the same minute as both of its parts.
+sed 's/"2m"/"1m"/' request.json > doubled.json
+"$PROGRAM" schedule.json doubled.json > report
+[ "$(grep -c '^Check: s[0-9]* may also be entered under each of its parts$' report)" = 99999 ]
