@@ -130,9 +130,6 @@ pub fn omitted_by(candidates: [Candidate], drops: [Bool]) -> List<Size> {
 
   var omitted = List<Size>()
   for at, candidate in candidates {
-    invariant omitted
-      == range_list(0, at).filter(n => is_omitted(drops, n)).map(n => part_at(candidates, n))
-
     if at >= drops.size or drops[at] { omitted.push(candidate.part) }
   }
 

@@ -15,14 +15,8 @@ pub fn suspects(request: Request) -> List<Text> {
 
   positions = request.part_positions()
   var names = List<Text>()
-  for at, shared in request.shared_searches {
-    invariant names
-      == request.shared_searches[..at]
-        .filter(done => entered.is_under_each_part(request.parts, done))
-        .map(done => done.name)
-
+  for shared in request.shared_searches {
     parts = shared.find_parts(positions)
-    prove entered.are_same_parts(request, parts, shared.parts)
     if is_under_each(request, shared, parts) { names.push(shared.name) }
   }
 

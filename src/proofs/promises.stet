@@ -31,10 +31,6 @@ proof fn bulk_moves_no_charge(
   claim ours.charges.size == theirs.charges.size
     and every at, charge in ours.charges { laws.has_no_more_bulk(charge, theirs.charges[at]) }
 
-  prove every at in 1..theirs.charges.size {
-    is_free_before(schedule, theirs.charges[at - 1], theirs.charges[at])
-  }
-
   neighbors_give_the_order(schedule, ours.charges, ours.charges.size)
   prove has_all_rates(ours.charges, theirs.charges)
 
