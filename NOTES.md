@@ -21,8 +21,8 @@ Where there are two fees, "fee" and "cost" mean the lower, which bills a short o
     there's none.
 12. Each fee shown for a plan or a shared search is just what withdrawing those parts would give.
 13. A bulk price never makes my fee higher than it would be without one.
-14. A schedule with no bulk prices gives every answer that it did before there were any, unless
-    rule 15 refuses the request.
+14. A schedule with no bulk prices gives every answer that it did before there were any, apart from
+    the refusals of rule 15 and the `Check:` lines.
 15. A request is never priced if two of its parts, or two of its shared searches, have names that are
     equal once white space is taken off the ends and each inner run of it counts as one space.
 16. Whenever charging short orders at the ordinary price would change a fee that I'm shown, I'm shown

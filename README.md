@@ -202,17 +202,17 @@ The proofs cover the library's work, from a `Schedule` and a `Request` to what `
 `plan` return. Reading the files and printing the answers are only tested. src/entered.stet says what
 those records mean, src/rules.stet what a fee is, and src/wishes.stet what the best plan is.
 
-**Every fee below is this library's, which bills an order just short of a bulk price's `from` as `from`
-pages when that's cheaper.** If your agency charges the ordinary price for such an order, its fee can
-be higher than the one shown. Then dropping a part can raise its fee, a fee that's shown as waived can
-be owed, and a plan can go over your budget. See [Bulk prices](#bulk-prices).
+**A fee below is the lower one, which bills an order just short of a bulk price's `from` as `from`
+pages when that's cheaper,** unless it's called the higher. If your agency charges the higher fee, then
+dropping a part can raise it, it can be owed where the lower is waived, and a plan can go over your
+budget. See [Bulk prices](#bulk-prices).
 
 For every schedule and request, it's proved that:
 
 - A request is refused as a mistake just when it has an unknown category, rate or part, two parts or
-  two shared searches of one name, or a shared search that names no parts or names one twice, or
-  when the schedule has a bulk price that isn't below a page rate for its kind. Any other is priced,
-  unless a total of minutes, pages or cents doesn't fit in 64 bits.
+  two shared searches whose names have the same words, or a shared search that names no parts or
+  names one twice, or when the schedule has a bulk price that isn't below a page rate for its kind.
+  Any other is priced, unless a total of minutes, pages or cents on its bill doesn't fit in 64 bits.
 - The bill has one line for each kind of work at each of the schedule's rates, with all the work that
   was entered for it. Labor is rounded as the schedule says, after the free time. Each line is rounded
   to the nearest cent, and the fee is their sum unless it's waived.
@@ -229,15 +229,22 @@ For every schedule and request, it's proved that:
   just the work that's owed.
 - Adding a valid bulk price to a schedule never raises a fee, and never gets a request refused.
 - A fee below the threshold is waived, and any other is owed in full.
+- The higher fee has each kind that's short of `from` at its ordinary price, and the threshold tested
+  on that sum. It's exact, unless it doesn't fit in 64 bits. It's never below the fee, and differs only
+  if a line bills more pages than are left to pay for.
+- Each fee without a part or a search, in a plan, or for the parts to keep, comes with the higher fee
+  that withdrawing the same parts gives.
 - Every part is listed once, with the fee that `check` gives when that part is withdrawn. The largest
   saving is first, and ties keep the request's order.
 - So is every shared search, with the fee that `check` gives when all of its parts are withdrawn, and
   ranked in the same way.
+- The possible double entries are just the shared searches that the rule for `Check:` gives, in the
+  request's order.
 - A part's worth never changes a fee.
 - `narrow` takes out just the named parts, the searches that only they needed, and the quote. It
   refuses a name that isn't a part, and a mistake anywhere in the whole request.
 - Dropping parts never raises a fee, and never gets a request refused.
-- The gap from the quote is exact, and in the right direction.
+- The gap from the quote is exact, and in the right direction, for the higher fee too.
 - A plan never costs more than the budget, and never drops a part that was to be kept.
 - No other choice within those limits keeps more worth. Ties go to the lowest fee, and then to the
   choice that keeps the first part on which they differ. There's no plan only if no choice fits.
@@ -249,17 +256,19 @@ For every schedule and request, it's proved that:
   20 parts could be dropped.
 
 It's also proved that no input makes the command panic. The proofs assume that memory and time don't
-run out, and rely on the claims of Stet's own libraries.
+run out and that `unicode.words` returns, and rely on the claims of Stet's own libraries.
 
 These are only tested:
 
 - Reading the JSON into those records: times, money, defaults, and refusing an unknown field or a
   number that's out of range. The records' types hold those ranges, which are checked at run time.
-- That a schedule with no bulk prices gives just the answers that it did before there were any. The
+- That two names have the same words just when they differ at most in spacing. The code and the
+  claims both split them by Stet's `unicode.words`.
+- That a schedule with no bulk prices gives the fees and plans that it did before there were any. The
   tests from before then still expect the same fees and reports.
 - Which mistake a refusal names, and its wording.
 - The printed report and plan, the command's exit codes, reading `--budget`, and that the command
-  passes its files and options to the library.
+  passes its files and options to the library. That includes printing each higher fee and warning.
 - That another program can add the library, and that records_fee.stet passes its calls on to
   `fee_check`, `planner` and the report.
 - That the rules are the ones that were meant. Fees that were worked out by hand check them, and so
