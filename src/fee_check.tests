@@ -1,11 +1,9 @@
 import ./amounts { Time }
-
-const example_schedule: [u8] = embed "../examples/schedule.json"
-const example_request: [u8] = embed "../examples/request.json"
+import ./tests/helpers { example_request, example_schedule }
 
 fn check_example(category: Str, quote: Amount? = none) -> Findings {
-  request = Request { ..Request.from_json(example_request), category, quote }
-  check(Schedule.from_json(example_schedule), request)
+  request = Request { ..example_request(), category, quote }
+  check(example_schedule(), request)
 }
 
 // These figures were worked out by hand.
@@ -35,10 +33,10 @@ test "the quote is compared to the cent" {
 }
 
 test "no amount of work at $0 changes the fee, until it's too large to round" {
-  var schedule = Schedule { ..Schedule.from_json(example_schedule), free_first: :lowest_rate }
+  var schedule = Schedule { ..example_schedule(), free_first: :lowest_rate }
   schedule.hourly_rates["intern"] = 0
   schedule.page_rates["pdf"] = 0
-  var request = Request.from_json(example_request)
+  var request = example_request()
   fee = check(schedule, request).bill.fee
 
   most = Int.max_value()

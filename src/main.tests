@@ -1,11 +1,12 @@
 // These tests run the real main on a simulated machine.
 import server/scenarios { CommandResult, run_command, write_file }
-
-const example_schedule: Str = embed "../examples/schedule.json"
-const example_request: Str = embed "../examples/request.json"
+import ./tests/helpers { example_request_json, example_schedule_json }
 
 fn with_examples(scene: fn()) {
-  files: [(Str, [u8])] = [("schedule", example_schedule.bytes), ("request", example_request.bytes)]
+  files: [(Str, [u8])] = [
+    ("schedule", example_schedule_json.bytes),
+    ("request", example_request_json.bytes),
+  ]
   scenarios.run(main, autostart: false, files: files, scene)
 }
 
@@ -74,7 +75,7 @@ test "a mistake in the request exits with 1, and says what it is" with scenarios
   )
 
   with_examples(() => {
-    write_file("request", example_request.replace(right, wrong))
+    write_file("request", example_request_json.replace(right, wrong))
     expect run_command("schedule request") == refusal(1, "request: {message}")
   })
 }
@@ -97,7 +98,7 @@ test "a shared search is still charged when one of its parts is withdrawn" with 
 
 test "only the totals of the parts that remain have to fit" with scenarios {
   with_examples(() => {
-    write_file("request", example_request.replace("900", "9223372036854775807"))
+    write_file("request", example_request_json.replace("900", "9223372036854775807"))
     result = run_command(`schedule request --without "Mayor's email"`)
     expect result.exit_code == 0 and result.stdout.contains("Fee: $351.50\n")
   })
@@ -124,7 +125,7 @@ test "withdrawing parts doesn't hide a mistake in them" with scenarios {
   )
 
   with_examples(() => {
-    write_file("request", example_request.replace(right, wrong))
+    write_file("request", example_request_json.replace(right, wrong))
     expect run_command(`schedule request --without "Mayor's email" --without "Deputy's email"`)
       == refusal(1, "request: {message}")
   })
@@ -132,7 +133,7 @@ test "withdrawing parts doesn't hide a mistake in them" with scenarios {
 
 test "other refusals name the file at fault" with scenarios {
   with_examples(() => {
-    write_file("bad", example_schedule.replace(`"15m"`, `"0m"`))
+    write_file("bad", example_schedule_json.replace(`"15m"`, `"0m"`))
     expect run_command("bad request")
       == refusal(1, "bad: round_labor: can't round to less than a minute")
     expect run_command("schedule request --without Memos")
@@ -334,7 +335,10 @@ test "a search that names a part twice is refused, even if that part is withdraw
   )
 
   with_examples(() => {
-    write_file("request", example_request.replace(`["Mayor's email", "Deputy's email"]`, parts))
+    write_file(
+      "request",
+      example_request_json.replace(`["Mayor's email", "Deputy's email"]`, parts),
+    )
     expect run_command("schedule request {options}")
       == refusal(1, "request: the search \"Mail archive\" names \"{repeated}\" twice")
   })
@@ -348,7 +352,7 @@ test "two searches may name one part, and --without may name it twice" with scen
     `
 
   with_examples(() => {
-    write_file("request", example_request.replace(`"7.5h"}`, second))
+    write_file("request", example_request_json.replace(`"7.5h"}`, second))
     result = run_command(`schedule request --without "Deputy's email" --without "Deputy's email"`)
     expect result == CommandResult {
       stdout: """
@@ -433,10 +437,10 @@ test "a search's saving includes any other search that only its parts need" with
 
 test "a worth changes no fee, and a wrong one is refused even if it's withdrawn" with scenarios {
   with_examples(() => {
-    write_file("request", example_request.replace(`900}`, `900}, "worth": 100`))
+    write_file("request", example_request_json.replace(`900}`, `900}, "worth": 100`))
     expect run_command("schedule request") == CommandResult { stdout: example_report }
 
-    write_file("request", example_request.replace(`900}`, `900}, "worth": 0`))
+    write_file("request", example_request_json.replace(`900}`, `900}, "worth": 0`))
     expect run_command(`schedule request --without "Mayor's email"`)
       == refusal(1, "request: parts[0].worth: must be 1 to 100")
   })
@@ -463,7 +467,7 @@ test "--budget adds a plan after the report" with scenarios {
 
 test "a plan keeps the most worth, and may spend the whole budget" with scenarios {
   with_examples(() => {
-    write_file("request", example_request.replace(`900}`, `900}, "worth": 5`))
+    write_file("request", example_request_json.replace(`900}`, `900}, "worth": 5`))
     expect run_command("schedule request --budget 327.50") == example_with_plan("""
       Budget: $327.50
       Plan: $327.50 (parts kept: 1 of 3; worth kept: 5 of 7)
@@ -540,7 +544,7 @@ test "a waived fee fits a budget of 0" with scenarios {
     `
 
   with_examples(() => {
-    expect run_on(example_schedule, request, "--budget 0") == CommandResult {
+    expect run_on(example_schedule_json, request, "--budget 0") == CommandResult {
       stdout: """
         Category: news media
 
@@ -926,7 +930,7 @@ test "a part that's entered again with a stray space is refused" with scenarios 
     `
 
   with_examples(() => {
-    expect run_on(example_schedule, example_request.replace("40}}", again), options)
+    expect run_on(example_schedule_json, example_request_json.replace("40}}", again), options)
       == refusal(1, `request: two parts are named "Contracts "`)
   })
 }
@@ -940,16 +944,17 @@ test "a shared search that's entered again with a stray space is refused" with s
     `
 
   with_examples(() => {
-    request = example_request.replace(`"7.5h"}`, again.replace("NAME", name))
-    expect run_on(example_schedule, request)
+    request = example_request_json.replace(`"7.5h"}`, again.replace("NAME", name))
+    expect run_on(example_schedule_json, request)
       == refusal(1, "request: two shared searches are named \"{name}\"")
   })
 }
 
 test "case tells names apart, and what refers to a part has to match its spacing" with scenarios {
-  request = example_request.replace("40}}", `40}}, {"name": "contracts ", "pages": {"paper": 10}}`)
+  request =
+    example_request_json.replace("40}}", `40}}, {"name": "contracts ", "pages": {"paper": 10}}`)
   with_examples(() => {
-    expect run_on(example_schedule, request).stdout.contains("Fee: $442.50\n")
+    expect run_on(example_schedule_json, request).stdout.contains("Fee: $442.50\n")
     expect run_command(`schedule request --without "contracts "`).stdout.contains("Fee: $441.50\n")
     expect run_command("schedule request --without contracts")
       == refusal(1, `request: there's no part "contracts" to leave out`)
@@ -1115,14 +1120,14 @@ test "the higher fee keeps the bulk price of a kind that has reached it" with sc
 
 // The example, with 7.5h of search under the mayor's email, and this much under the deputy's.
 fn example_with_own_searches(deputy_time: Str) -> Text {
-  example_request
+  example_request_json
     .replace(`900}`, `900}, "search": {"professional": "7.5h"}`)
     .replace(`300}`, `300}, "search": {"professional": "TIME"}`.replace("TIME", deputy_time))
 }
 
 test "a search that's also under each of its parts is charged, and warned of" with scenarios {
   with_examples(() => {
-    expect run_on(example_schedule, example_with_own_searches("7h 30m")) == CommandResult {
+    expect run_on(example_schedule_json, example_with_own_searches("7h 30m")) == CommandResult {
       stdout: """
         Category: other
 
@@ -1155,7 +1160,7 @@ test "there's no warning while a part with another time remains" with scenarios 
     .replace("40}}", `40}}, {"name": "contracts", "pages": {"paper": 10}}`)
 
   with_examples(() => {
-    expect run_on(example_schedule, request) == CommandResult {
+    expect run_on(example_schedule_json, request) == CommandResult {
       stdout: """
         Category: other
 

@@ -1,18 +1,14 @@
 import ./amounts { TooLarge }
 import ./request { Mistake, Part }
-
-const example_schedule: [u8] = embed "../examples/schedule.json"
-const example_request: [u8] = embed "../examples/request.json"
-
-fn example() -> Request { Request.from_json(example_request) }
+import ./tests/helpers { example_request, example_schedule }
 
 fn plan_for(request: Request, budget: Amount, keep: [Text] = []) -> Advice {
-  plan(Schedule.from_json(example_schedule), request, budget, keep)
+  plan(example_schedule(), request, budget, keep)
 }
 
 // Dropping the contracts, the part that saves the second most, would be no help.
 test "the example's plan drops both emails, and their search with them" {
-  expect plan_for(example(), 100) == :plan(Plan {
+  expect plan_for(example_request(), 100) == :plan(Plan {
     fee: 34,
     higher_fee: :exactly(34),
     parts: Share { kept: 1, total: 3 },
@@ -36,14 +32,14 @@ test "the example's plan drops both emails, and their search with them" {
 
 test "there's no plan just when the parts to keep cost more than the budget" {
   keep: List<Text> = ["Deputy's email", "Deputy's email"]
-  expect plan_for(example(), 267.49, keep) == :no_plan(267.50, :exactly(267.50))
-  expect plan_for(example(), 267.50, keep) is :plan(Plan { fee: 267.50, .. })
+  expect plan_for(example_request(), 267.49, keep) == :no_plan(267.50, :exactly(267.50))
+  expect plan_for(example_request(), 267.50, keep) is :plan(Plan { fee: 267.50, .. })
 }
 
 test "only a part of the request can be kept" {
-  expect plan_for(example(), 100, ["Contracts", "contracts"]) fails CantPlan.no_part_to_keep(
-    "contracts"
-  )
+  expect plan_for(example_request(), 100, [
+    "Contracts", "contracts",
+  ]) fails CantPlan.no_part_to_keep("contracts")
 }
 
 test "no more than 20 parts may be droppable, whatever the budget" {
@@ -54,7 +50,7 @@ test "no more than 20 parts may be droppable, whatever the budget" {
 }
 
 test "a request that can't be checked can't be planned, even by dropping the part at fault" {
-  var request = example()
+  var request = example_request()
   request.parts[0].pages["paper"] = Int.max_value()
   expect plan_for(request, 100) fails TooLarge {}
 

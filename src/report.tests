@@ -3,11 +3,10 @@ import ./planner { Plan }
 import ./request { Part, SharedSearch }
 import ./schedule { Category, Schedule }
 import ./tariff { BulkPrice }
-
-const example_schedule: [u8] = embed "../examples/schedule.json"
+import ./tests/helpers { example_schedule }
 
 fn report_on(request: Request) -> Text {
-  text(request, fee_check.check(Schedule.from_json(example_schedule), request))
+  text(request, fee_check.check(example_schedule(), request))
 }
 
 fn copies(name: Str, pages: Count, quote: Amount? = none) -> Request {
@@ -156,7 +155,7 @@ test "a dropped part's name can't forge a line of the plan" {
 }
 
 fn bulk_report_on(request: Request, bulk: BulkPrice) -> Text {
-  var schedule = Schedule.from_json(example_schedule)
+  var schedule = example_schedule()
   schedule.bulk_pages["paper"] = bulk
   text(request, fee_check.check(schedule, request))
 }

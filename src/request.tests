@@ -1,3 +1,5 @@
+import ./tests/helpers { failure_of }
+
 const sample = `
   {
     "category": "media",
@@ -29,8 +31,8 @@ test "each piece of work is listed once, with the parts that need it" {
 }
 
 fn mistake_after(right: Str, wrong: Str) -> Text {
-  _ = tasks_of(sample.replace(right, wrong)) catch e { return "{e}" }
-  panic("it was accepted")
+  mistake = failure_of(() => tasks_of(sample.replace(right, wrong)))
+  "{mistake}"
 }
 
 test "a request that contradicts itself or the schedule is refused" {
@@ -64,12 +66,7 @@ test "an entry that would lose or distort work is refused, with where it is" {
     (`, "search": {}`, "", "shared_searches[1].search"),
   )
 
-  _ = Request.from_json(sample.replace(right, wrong)) catch e {
-    expect e.path == path
-    return
-  }
-
-  panic("it was accepted")
+  expect failure_of(() => Request.from_json(sample.replace(right, wrong))).path == path
 }
 
 fn with_worth(worth: Str) -> Text {

@@ -1,3 +1,5 @@
+import ./tests/helpers { failure_of }
+
 const sample = `
   {
     "hourly_rates": {"senior": 60, "clerk": 20, "aide": 20},
@@ -65,12 +67,7 @@ test "a mistake in a schedule is refused, with where it is" {
     (`["search"]`, `["copying"]`, "categories.firm"),
   )
 
-  _ = Schedule.from_json(sample.replace(right, wrong)) catch e {
-    expect e.path == path
-    return
-  }
-
-  panic("it was accepted")
+  expect failure_of(() => Schedule.from_json(sample.replace(right, wrong))).path == path
 }
 
 test "what a schedule leaves out is no rates, rounding, waiver or allowance" {
@@ -136,10 +133,5 @@ test "a wrong bulk price is refused, with its kind" {
     (`"paper": {"from": 9, "price": 0.05}, "clerk": {"from": 9, "price": 1}`, "bulk_pages.clerk"),
   )
 
-  _ = Schedule.from_json(with_bulk(entries)) catch e {
-    expect e.path == path
-    return
-  }
-
-  panic("it was accepted")
+  expect failure_of(() => Schedule.from_json(with_bulk(entries))).path == path
 }
