@@ -2,12 +2,20 @@
 import server/scenarios { CommandResult, run_command, write_file }
 import ./tests/helpers { example_request_json, example_schedule_json }
 
-fn with_examples(scene: fn()) {
-  files: [(Str, [u8])] = [
-    ("schedule", example_schedule_json.bytes),
-    ("request", example_request_json.bytes),
-  ]
-  scenarios.run(main, autostart: false, files: files, scene)
+// Runs the command on a new machine that has just these files, each a name and its text.
+fn run_with_files(files: [(Str, Str)], arguments: Str) -> CommandResult {
+  var result = CommandResult {}
+  on_disk = files.map(((name, text)) => (name, text.bytes))
+  scenarios.run(main, autostart: false, files: on_disk, () => { result = run_command(arguments) })
+  result
+}
+
+fn run_on(schedule: Str, request: Str, options: Str = "") -> CommandResult {
+  run_with_files([("schedule", schedule), ("request", request)], "schedule request {options}")
+}
+
+fn run_example(options: Str = "") -> CommandResult {
+  run_on(example_schedule_json, example_request_json, options)
 }
 
 const example_report = """
@@ -34,31 +42,27 @@ const example_report = """
   """
 
 test "the example is reported in full" with scenarios {
-  with_examples(() => {
-    expect run_command("schedule request") == CommandResult { stdout: example_report }
-  })
+  expect run_example() == CommandResult { stdout: example_report }
 }
 
 test "--without withdraws parts, and with the last of them their shared search" with scenarios {
-  with_examples(() => {
-    result = run_command(`schedule request --without "Mayor's email" --without "Deputy's email"`)
-    expect result.stdout == """
-      Category: other
-      Withdrawn: Mayor's email
-      Withdrawn: Deputy's email
+  result = run_example(`--without "Mayor's email" --without "Deputy's email"`)
+  expect result.stdout == """
+    Category: other
+    Withdrawn: Mayor's email
+    Withdrawn: Deputy's email
 
-      Work     Rate           Price  Estimated  Free  Billed  Amount
-      search   clerical    $20.00/h     3h 10m    2h  1h 15m  $25.00
-      copying  color     $0.50/page         40    40       0   $0.00
-      copying  paper     $0.10/page        150    60      90   $9.00
+    Work     Rate           Price  Estimated  Free  Billed  Amount
+    search   clerical    $20.00/h     3h 10m    2h  1h 15m  $25.00
+    copying  color     $0.50/page         40    40       0   $0.00
+    copying  paper     $0.10/page        150    60      90   $9.00
 
-      Fee: $34.00
+    Fee: $34.00
 
-      Without      Fee   Saves
-      Contracts  $0.00  $34.00
+    Without      Fee   Saves
+    Contracts  $0.00  $34.00
 
-      """
-  })
+    """
 }
 
 fn refusal(exit_code: u8, message: Str) -> CommandResult {
@@ -74,34 +78,28 @@ test "a mistake in the request exits with 1, and says what it is" with scenarios
     (`900`, `9223372036854775807`, `the request's totals are too large to work out`),
   )
 
-  with_examples(() => {
-    write_file("request", example_request_json.replace(right, wrong))
-    expect run_command("schedule request") == refusal(1, "request: {message}")
-  })
+  request = example_request_json.replace(right, wrong)
+  expect run_on(example_schedule_json, request) == refusal(1, "request: {message}")
 }
 
 test "a shared search is still charged when one of its parts is withdrawn" with scenarios {
-  with_examples(() => {
-    expect run_command(`schedule request --without "Mayor's email"`).stdout.ends_with("""
-      Fee: $351.50
+  expect run_example(`--without "Mayor's email"`).stdout.ends_with("""
+    Fee: $351.50
 
-      Without             Fee    Saves
-      Deputy's email   $34.00  $317.50
-      Contracts       $267.50   $84.00
+    Without             Fee    Saves
+    Deputy's email   $34.00  $317.50
+    Contracts       $267.50   $84.00
 
-      Shared search  Fee without    Saves  Goes only without all of
-      Mail archive        $34.00  $317.50  Deputy's email
+    Shared search  Fee without    Saves  Goes only without all of
+    Mail archive        $34.00  $317.50  Deputy's email
 
-      """)
-  })
+    """)
 }
 
 test "only the totals of the parts that remain have to fit" with scenarios {
-  with_examples(() => {
-    write_file("request", example_request_json.replace("900", "9223372036854775807"))
-    result = run_command(`schedule request --without "Mayor's email"`)
-    expect result.exit_code == 0 and result.stdout.contains("Fee: $351.50\n")
-  })
+  request = example_request_json.replace("900", "9223372036854775807")
+  result = run_on(example_schedule_json, request, `--without "Mayor's email"`)
+  expect result.exit_code == 0 and result.stdout.contains("Fee: $351.50\n")
 }
 
 test "withdrawing parts doesn't hide a mistake in them" with scenarios {
@@ -124,30 +122,28 @@ test "withdrawing parts doesn't hide a mistake in them" with scenarios {
     ),
   )
 
-  with_examples(() => {
-    write_file("request", example_request_json.replace(right, wrong))
-    expect run_command(`schedule request --without "Mayor's email" --without "Deputy's email"`)
-      == refusal(1, "request: {message}")
-  })
+  request = example_request_json.replace(right, wrong)
+  expect run_on(
+    example_schedule_json,
+    request,
+    `--without "Mayor's email" --without "Deputy's email"`,
+  ) == refusal(1, "request: {message}")
 }
 
 test "other refusals name the file at fault" with scenarios {
-  with_examples(() => {
-    write_file("bad", example_schedule_json.replace(`"15m"`, `"0m"`))
-    expect run_command("bad request")
-      == refusal(1, "bad: round_labor: can't round to less than a minute")
-    expect run_command("schedule request --without Memos")
-      == refusal(1, `request: there's no part "Memos" to leave out`)
-    expect run_command("schedule none") == refusal(2, "none: no such file or folder")
-    expect run_command("schedule").exit_code == 2
-  })
-}
+  bad = example_schedule_json.replace(`"to": "15m"`, `"to": "0m"`)
+  files: [(Str, Str)] = [
+    ("schedule", example_schedule_json),
+    ("request", example_request_json),
+    ("bad", bad),
+  ]
 
-// Runs the command on a schedule and a request of the test's own.
-fn run_on(schedule: Str, request: Str, options: Str = "") -> CommandResult {
-  write_file("schedule", schedule)
-  write_file("request", request)
-  run_command("schedule request {options}")
+  expect run_with_files(files, "bad request")
+    == refusal(1, "bad: round_labor: can't round to less than a minute")
+  expect run_with_files(files, "schedule request --without Memos")
+    == refusal(1, `request: there's no part "Memos" to leave out`)
+  expect run_with_files(files, "schedule none") == refusal(2, "none: no such file or folder")
+  expect run_with_files(files, "schedule").exit_code == 2
 }
 
 // Freeing the technician's time first would come to $40, and so to nothing.
@@ -169,23 +165,21 @@ test "free time isn't moved to save more, and a fee at the threshold is owed" wi
     }
     `
 
-  with_examples(() => {
-    expect run_on(schedule.replace("ORDER", free_first), request) == CommandResult {
-      stdout: """
-        Category: other
+  expect run_on(schedule.replace("ORDER", free_first), request) == CommandResult {
+    stdout: """
+      Category: other
 
-        Work    Rate           Price  Estimated  Free  Billed  Amount
-        search  clerk       $40.00/h     2h 30m    2h      1h  $40.00
-        search  technician  $40.00/h        10m     -      1h  $40.00
+      Work    Rate           Price  Estimated  Free  Billed  Amount
+      search  clerk       $40.00/h     2h 30m    2h      1h  $40.00
+      search  technician  $40.00/h        10m     -      1h  $40.00
 
-        Fee: $80.00
+      Fee: $80.00
 
-        Without    Fee   Saves
-        Logs     $0.00  $80.00
+      Without    Fee   Saves
+      Logs     $0.00  $80.00
 
-        """,
-    }
-  })
+      """,
+  }
 }
 
 // Prices PDF pages and paper pages, when 100 pages are free and paper is 25 cents.
@@ -219,66 +213,60 @@ fn run_on_pages(
 }
 
 test "pages at $0 leave the free pages for those that cost money" with scenarios {
-  with_examples(() => {
-    expect run_on_pages("lowest_rate", "0", 100, 100) == CommandResult {
-      stdout: """
-        Category: news media
+  expect run_on_pages("lowest_rate", "0", 100, 100) == CommandResult {
+    stdout: """
+      Category: news media
 
-        Work     Rate        Price  Estimated  Free  Billed  Amount
-        copying  pdf    $0.00/page        100     -     100   $0.00
-        copying  paper  $0.25/page        100   100       0   $0.00
+      Work     Rate        Price  Estimated  Free  Billed  Amount
+      copying  pdf    $0.00/page        100     -     100   $0.00
+      copying  paper  $0.25/page        100   100       0   $0.00
 
-        Fee: $0.00
+      Fee: $0.00
 
-        Without       Fee  Saves
-        Emails      $0.00  $0.00
-        Case files  $0.00  $0.00
+      Without       Fee  Saves
+      Emails      $0.00  $0.00
+      Case files  $0.00  $0.00
 
-        """,
-    }
-  })
+      """,
+  }
 }
 
 test "pages at $0 don't take the free pages that are left over" with scenarios {
-  with_examples(() => {
-    expect run_on_pages("highest_rate", "0", 500, 30) == CommandResult {
-      stdout: """
-        Category: news media
+  expect run_on_pages("highest_rate", "0", 500, 30) == CommandResult {
+    stdout: """
+      Category: news media
 
-        Work     Rate        Price  Estimated  Free  Billed  Amount
-        copying  paper  $0.25/page         30    30       0   $0.00
-        copying  pdf    $0.00/page        500     -     500   $0.00
+      Work     Rate        Price  Estimated  Free  Billed  Amount
+      copying  paper  $0.25/page         30    30       0   $0.00
+      copying  pdf    $0.00/page        500     -     500   $0.00
 
-        Fee: $0.00
+      Fee: $0.00
 
-        Without       Fee  Saves
-        Emails      $0.00  $0.00
-        Case files  $0.00  $0.00
+      Without       Fee  Saves
+      Emails      $0.00  $0.00
+      Case files  $0.00  $0.00
 
-        """,
-    }
-  })
+      """,
+  }
 }
 
 test "the smallest price above $0 uses the free pages" with scenarios {
-  with_examples(() => {
-    expect run_on_pages("lowest_rate", "0.0001", 100, 100) == CommandResult {
-      stdout: """
-        Category: news media
+  expect run_on_pages("lowest_rate", "0.0001", 100, 100) == CommandResult {
+    stdout: """
+      Category: news media
 
-        Work     Rate          Price  Estimated  Free  Billed  Amount
-        copying  pdf    $0.0001/page        100   100       0   $0.00
-        copying  paper    $0.25/page        100     -     100  $25.00
+      Work     Rate          Price  Estimated  Free  Billed  Amount
+      copying  pdf    $0.0001/page        100   100       0   $0.00
+      copying  paper    $0.25/page        100     -     100  $25.00
 
-        Fee: $25.00
+      Fee: $25.00
 
-        Without       Fee   Saves
-        Emails      $0.00  $25.00
-        Case files  $0.00  $25.00
+      Without       Fee   Saves
+      Emails      $0.00  $25.00
+      Case files  $0.00  $25.00
 
-        """,
-    }
-  })
+      """,
+  }
 }
 
 test "labor at $0 takes no free time, and is rounded or exempt like any other" with scenarios {
@@ -301,26 +289,24 @@ test "labor at $0 takes no free time, and is rounded or exempt like any other" w
     }
     `
 
-  with_examples(() => {
-    expect run_on(schedule, request) == CommandResult {
-      stdout: """
-        Category: other
+  expect run_on(schedule, request) == CommandResult {
+    stdout: """
+      Category: other
 
-        Work    Rate         Price  Estimated  Free  Billed  Amount
-        search  intern     $0.00/h     2h 10m     -  2h 15m   $0.00
-        search  clerical  $20.00/h         3h    2h      1h  $20.00
-        review  intern     $0.00/h         1h     -  exempt   $0.00
+      Work    Rate         Price  Estimated  Free  Billed  Amount
+      search  intern     $0.00/h     2h 10m     -  2h 15m   $0.00
+      search  clerical  $20.00/h         3h    2h      1h  $20.00
+      review  intern     $0.00/h         1h     -  exempt   $0.00
 
-        Fee: $20.00
-        Quote: $60.00 ($40.00 more than the fee)
+      Fee: $20.00
+      Quote: $60.00 ($40.00 more than the fee)
 
-        Without       Fee   Saves
-        Contracts   $0.00  $20.00
-        Logs       $20.00   $0.00
+      Without       Fee   Saves
+      Contracts   $0.00  $20.00
+      Logs       $20.00   $0.00
 
-        """,
-    }
-  })
+      """,
+  }
 }
 
 test "a search that names a part twice is refused, even if that part is withdrawn" with scenarios {
@@ -334,14 +320,9 @@ test "a search that names a part twice is refused, even if that part is withdraw
     ),
   )
 
-  with_examples(() => {
-    write_file(
-      "request",
-      example_request_json.replace(`["Mayor's email", "Deputy's email"]`, parts),
-    )
-    expect run_command("schedule request {options}")
-      == refusal(1, "request: the search \"Mail archive\" names \"{repeated}\" twice")
-  })
+  request = example_request_json.replace(`["Mayor's email", "Deputy's email"]`, parts)
+  expect run_on(example_schedule_json, request, options)
+    == refusal(1, "request: the search \"Mail archive\" names \"{repeated}\" twice")
 }
 
 test "two searches may name one part, and --without may name it twice" with scenarios {
@@ -351,34 +332,33 @@ test "two searches may name one part, and --without may name it twice" with scen
     {"name": "Clerk's files", "parts": ["Mayor's email", "Contracts"], "search": {"clerical": "50m"}
     `
 
-  with_examples(() => {
-    write_file("request", example_request_json.replace(`"7.5h"}`, second))
-    result = run_command(`schedule request --without "Deputy's email" --without "Deputy's email"`)
-    expect result == CommandResult {
-      stdout: """
-        Category: other
-        Withdrawn: Deputy's email
+  request = example_request_json.replace(`"7.5h"}`, second)
+  result =
+    run_on(example_schedule_json, request, `--without "Deputy's email" --without "Deputy's email"`)
+  expect result == CommandResult {
+    stdout: """
+      Category: other
+      Withdrawn: Deputy's email
 
-        Work     Rate               Price  Estimated  Free  Billed   Amount
-        search   professional    $45.00/h     7h 30m    2h  5h 30m  $247.50
-        search   clerical        $20.00/h         4h     -      4h   $80.00
-        review   attorney        $80.00/h         9h     -  exempt    $0.00
-        copying  color         $0.50/page         40    40       0    $0.00
-        copying  paper         $0.10/page      1,050    60     990   $99.00
+      Work     Rate               Price  Estimated  Free  Billed   Amount
+      search   professional    $45.00/h     7h 30m    2h  5h 30m  $247.50
+      search   clerical        $20.00/h         4h     -      4h   $80.00
+      review   attorney        $80.00/h         9h     -  exempt    $0.00
+      copying  color         $0.50/page         40    40       0    $0.00
+      copying  paper         $0.10/page      1,050    60     990   $99.00
 
-        Fee: $426.50
+      Fee: $426.50
 
-        Without            Fee    Saves
-        Mayor's email   $49.00  $377.50
-        Contracts      $347.50   $79.00
+      Without            Fee    Saves
+      Mayor's email   $49.00  $377.50
+      Contracts      $347.50   $79.00
 
-        Shared search  Fee without    Saves  Goes only without all of
-        Clerk's files        $0.00  $426.50  Mayor's email; Contracts
-        Mail archive        $49.00  $377.50  Mayor's email
+      Shared search  Fee without    Saves  Goes only without all of
+      Clerk's files        $0.00  $426.50  Mayor's email; Contracts
+      Mail archive        $49.00  $377.50  Mayor's email
 
-        """,
-    }
-  })
+      """,
+  }
 }
 
 const plain_schedule = `
@@ -407,43 +387,39 @@ test "a search's saving includes any other search that only its parts need" with
     }
     `
 
-  with_examples(() => {
-    expect run_on(plain_schedule, request) == CommandResult {
-      stdout: """
-        Category: other
+  expect run_on(plain_schedule, request) == CommandResult {
+    stdout: """
+      Category: other
 
-        Work     Rate        Price  Estimated  Free  Billed     Amount
-        search   IT       $80.00/h        42h     -     42h  $3,360.00
-        search   clerk    $20.00/h         4h     -      4h     $80.00
-        copying  paper  $0.10/page        600     -     600     $60.00
+      Work     Rate        Price  Estimated  Free  Billed     Amount
+      search   IT       $80.00/h        42h     -     42h  $3,360.00
+      search   clerk    $20.00/h         4h     -      4h     $80.00
+      copying  paper  $0.10/page        600     -     600     $60.00
 
-        Fee: $3,500.00
+      Fee: $3,500.00
 
-        Without        Fee   Saves
-        Permits  $3,440.00  $60.00
-        Chats    $3,470.00  $30.00
-        Texts    $3,480.00  $20.00
-        Email    $3,490.00  $10.00
+      Without        Fee   Saves
+      Permits  $3,440.00  $60.00
+      Chats    $3,470.00  $30.00
+      Texts    $3,480.00  $20.00
+      Email    $3,490.00  $10.00
 
-        Shared search  Fee without      Saves  Goes only without all of
-        Servers             $80.00  $3,420.00  Email; Texts; Chats
-        Phones           $3,290.00    $210.00  Texts; Chats
-        Basement         $3,410.00     $90.00  Email; Permits
+      Shared search  Fee without      Saves  Goes only without all of
+      Servers             $80.00  $3,420.00  Email; Texts; Chats
+      Phones           $3,290.00    $210.00  Texts; Chats
+      Basement         $3,410.00     $90.00  Email; Permits
 
-        """,
-    }
-  })
+      """,
+  }
 }
 
 test "a worth changes no fee, and a wrong one is refused even if it's withdrawn" with scenarios {
-  with_examples(() => {
-    write_file("request", example_request_json.replace(`900}`, `900}, "worth": 100`))
-    expect run_command("schedule request") == CommandResult { stdout: example_report }
+  request = example_request_json.replace(`900}`, `900}, "worth": 100`)
+  expect run_on(example_schedule_json, request) == CommandResult { stdout: example_report }
 
-    write_file("request", example_request_json.replace(`900}`, `900}, "worth": 0`))
-    expect run_command(`schedule request --without "Mayor's email"`)
-      == refusal(1, "request: parts[0].worth: must be 1 to 100")
-  })
+  worthless = example_request_json.replace(`900}`, `900}, "worth": 0`)
+  expect run_on(example_schedule_json, worthless, `--without "Mayor's email"`)
+    == refusal(1, "request: parts[0].worth: must be 1 to 100")
 }
 
 // The result of a run on the example whose report is followed by this plan.
@@ -452,39 +428,33 @@ fn example_with_plan(plan: Str) -> CommandResult {
 }
 
 test "--budget adds a plan after the report" with scenarios {
-  with_examples(() => {
-    expect run_command("schedule request --budget 100") == example_with_plan("""
-      Budget: $100.00
-      Plan: $34.00 (parts kept: 1 of 3; worth kept: 1 of 3)
+  expect run_example("--budget 100") == example_with_plan("""
+    Budget: $100.00
+    Plan: $34.00 (parts kept: 1 of 3; worth kept: 1 of 3)
 
-      Drop            Worth  Fee if put back
-      Mayor's email       1          $411.50
-      Deputy's email      1          $351.50
+    Drop            Worth  Fee if put back
+    Mayor's email       1          $411.50
+    Deputy's email      1          $351.50
 
-      """)
-  })
+    """)
 }
 
 test "a plan keeps the most worth, and may spend the whole budget" with scenarios {
-  with_examples(() => {
-    write_file("request", example_request_json.replace(`900}`, `900}, "worth": 5`))
-    expect run_command("schedule request --budget 327.50") == example_with_plan("""
-      Budget: $327.50
-      Plan: $327.50 (parts kept: 1 of 3; worth kept: 5 of 7)
+  request = example_request_json.replace(`900}`, `900}, "worth": 5`)
+  expect run_on(example_schedule_json, request, "--budget 327.50") == example_with_plan("""
+    Budget: $327.50
+    Plan: $327.50 (parts kept: 1 of 3; worth kept: 5 of 7)
 
-      Drop            Worth  Fee if put back
-      Deputy's email      1          $357.50
-      Contracts           1          $411.50
+    Drop            Worth  Fee if put back
+    Deputy's email      1          $357.50
+    Contracts           1          $411.50
 
-      """)
-  })
+    """)
 }
 
 test "there's no plan if the parts to keep cost too much" with scenarios {
-  with_examples(() => {
-    expect run_command(`schedule request --budget 200 --keep "Deputy's email"`)
-      == example_with_plan("Budget: $200.00\nNo plan: the parts to keep cost $267.50\n")
-  })
+  expect run_example(`--budget 200 --keep "Deputy's email"`)
+    == example_with_plan("Budget: $200.00\nNo plan: the parts to keep cost $267.50\n")
 }
 
 test "a plan leaves out what was withdrawn, and breaks ties by fee and then order" with scenarios {
@@ -501,33 +471,31 @@ test "a plan leaves out what was withdrawn, and breaks ties by fee and then orde
     }
     `
 
-  with_examples(() => {
-    expect run_on(plain_schedule, request, "--without E --budget 75.50") == CommandResult {
-      stdout: """
-        Category: other
-        Withdrawn: E
+  expect run_on(plain_schedule, request, "--without E --budget 75.50") == CommandResult {
+    stdout: """
+      Category: other
+      Withdrawn: E
 
-        Work     Rate        Price  Estimated  Free  Billed   Amount
-        copying  paper  $0.10/page      1,300     -   1,300  $130.00
+      Work     Rate        Price  Estimated  Free  Billed   Amount
+      copying  paper  $0.10/page      1,300     -   1,300  $130.00
 
-        Fee: $130.00
+      Fee: $130.00
 
-        Without      Fee   Saves
-        A         $90.00  $40.00
-        B        $100.00  $30.00
-        C        $100.00  $30.00
-        D        $100.00  $30.00
+      Without      Fee   Saves
+      A         $90.00  $40.00
+      B        $100.00  $30.00
+      C        $100.00  $30.00
+      D        $100.00  $30.00
 
-        Budget: $75.50
-        Plan: $60.00 (parts kept: 2 of 4; worth kept: 2 of 4)
+      Budget: $75.50
+      Plan: $60.00 (parts kept: 2 of 4; worth kept: 2 of 4)
 
-        Drop  Worth  Fee if put back
-        A         1          $100.00
-        D         1           $90.00
+      Drop  Worth  Fee if put back
+      A         1          $100.00
+      D         1           $90.00
 
-        """,
-    }
-  })
+      """,
+  }
 }
 
 test "a waived fee fits a budget of 0" with scenarios {
@@ -543,54 +511,48 @@ test "a waived fee fits a budget of 0" with scenarios {
     }
     `
 
-  with_examples(() => {
-    expect run_on(example_schedule_json, request, "--budget 0") == CommandResult {
-      stdout: """
-        Category: news media
+  expect run_on(example_schedule_json, request, "--budget 0") == CommandResult {
+    stdout: """
+      Category: news media
 
-        Work     Rate               Price  Estimated  Free  Billed  Amount
-        search   professional    $45.00/h        30h     -  exempt   $0.00
-        copying  paper         $0.10/page        499   100     399  $39.90
+      Work     Rate               Price  Estimated  Free  Billed  Amount
+      search   professional    $45.00/h        30h     -  exempt   $0.00
+      copying  paper         $0.10/page        499   100     399  $39.90
 
-        Fee: $39.90
+      Fee: $39.90
 
-        Without     Fee   Saves
-        Memos     $0.00  $39.90
-        Minutes   $0.00  $39.90
-        Letters  $25.00  $14.90
-        Logs     $39.90   $0.00
+      Without     Fee   Saves
+      Memos     $0.00  $39.90
+      Minutes   $0.00  $39.90
+      Letters  $25.00  $14.90
+      Logs     $39.90   $0.00
 
-        Budget: $0.00
-        Plan: $0.00 (parts kept: 3 of 4; worth kept: 4 of 5)
+      Budget: $0.00
+      Plan: $0.00 (parts kept: 3 of 4; worth kept: 4 of 5)
 
-        Drop   Worth  Fee if put back
-        Memos      1           $39.90
+      Drop   Worth  Fee if put back
+      Memos      1           $39.90
 
-        """,
-    }
-  })
+      """,
+  }
 }
 
 test "a part that's withdrawn or unknown can't be kept" with scenarios {
-  with_examples(() => {
-    expect run_command("schedule request --without Contracts --budget 100 --keep Contracts")
-      == refusal(1, `request: there's no part "Contracts" to keep`)
-    expect run_command("schedule request --budget 100 --keep Memos")
-      == refusal(1, `request: there's no part "Memos" to keep`)
-  })
+  expect run_example("--without Contracts --budget 100 --keep Contracts")
+    == refusal(1, `request: there's no part "Contracts" to keep`)
+  expect run_example("--budget 100 --keep Memos")
+    == refusal(1, `request: there's no part "Memos" to keep`)
 }
 
 test "a plan for 21 parts is refused until one is kept or withdrawn" with scenarios {
   parts = List.filled_by(21, n => `{"name": "pN", "pages": {"paper": 10}}`.replace("N", "{n + 1}"))
   request = `{"category": "other", "parts": [PARTS]}`.replace("PARTS", parts.join(", "))
-  with_examples(() => {
-    expect run_on(plain_schedule, request, "--budget 5")
-      == refusal(1, "request: more than 20 parts could be dropped, so keep or withdraw some")
-    expect run_command("schedule request --budget 20 --keep p21 --keep p21").stdout
-      .contains("Plan: $20.00 (parts kept: 20 of 21; worth kept: 20 of 21)\n")
-    expect run_command("schedule request --budget 20 --without p21").stdout
-      .ends_with("Plan: $20.00 (parts kept: 20 of 20; worth kept: 20 of 20)\n")
-  })
+  expect run_on(plain_schedule, request, "--budget 5")
+    == refusal(1, "request: more than 20 parts could be dropped, so keep or withdraw some")
+  expect run_on(plain_schedule, request, "--budget 20 --keep p21 --keep p21").stdout
+    .contains("Plan: $20.00 (parts kept: 20 of 21; worth kept: 20 of 21)\n")
+  expect run_on(plain_schedule, request, "--budget 20 --without p21").stdout
+    .ends_with("Plan: $20.00 (parts kept: 20 of 20; worth kept: 20 of 20)\n")
 }
 
 test "a budget is digits, with up to two decimal places" {
@@ -627,19 +589,15 @@ test "any other budget is a wrong option" with scenarios {
     "99999999999999999999",
   )
 
-  with_examples(() => {
-    result = run_command("schedule request '--budget={text}'")
-    expect result.exit_code == 2 and result.stdout.is_empty()
-    expect result.stderr.contains("must be dollars with up to two decimal places")
-  })
+  result = run_example("'--budget={text}'")
+  expect result.exit_code == 2 and result.stdout.is_empty()
+  expect result.stderr.contains("must be dollars with up to two decimal places")
 }
 
 test "--keep without --budget is a wrong option" with scenarios {
-  with_examples(() => {
-    result = run_command("schedule request --keep Contracts")
-    expect result.exit_code == 2 and result.stdout.is_empty()
-    expect result.stderr.contains("--keep needs --budget")
-  })
+  result = run_example("--keep Contracts")
+  expect result.exit_code == 2 and result.stdout.is_empty()
+  expect result.stderr.contains("--keep needs --budget")
 }
 
 fn bulk_schedule(bulk_pages: Str, waive_below: Int = 0) -> Text {
@@ -675,25 +633,23 @@ test "a kind is counted over the whole request, and again without each part" wit
     }
     `
 
-  with_examples(() => {
-    expect run_on(schedule, request) == CommandResult {
-      stdout: """
-        Category: commercial
+  expect run_on(schedule, request) == CommandResult {
+    stdout: """
+      Category: commercial
 
-        Work     Rate               Price  Estimated  Free  Billed   Amount
-        copying  color         $0.50/page         20     -      20   $10.00
-        copying  paper (bulk)  $0.08/page      1,300     -   1,300  $104.00
+      Work     Rate               Price  Estimated  Free  Billed   Amount
+      copying  color         $0.50/page         20     -      20   $10.00
+      copying  paper (bulk)  $0.08/page      1,300     -   1,300  $104.00
 
-        Fee: $114.00
-        Quote: $140.00 ($26.00 more than the fee)
+      Fee: $114.00
+      Quote: $140.00 ($26.00 more than the fee)
 
-        Without       Fee   Saves
-        Emails     $70.00  $44.00
-        Contracts  $70.00  $44.00
+      Without       Fee   Saves
+      Emails     $70.00  $44.00
+      Contracts  $70.00  $44.00
 
-        """,
-    }
-  })
+      """,
+  }
 }
 
 test "pages are counted toward a bulk price after the free ones" with scenarios {
@@ -708,24 +664,22 @@ test "pages are counted toward a bulk price after the free ones" with scenarios 
     }
     `
 
-  with_examples(() => {
-    expect run_on(schedule, request) == CommandResult {
-      stdout: """
-        Category: news media
+  expect run_on(schedule, request) == CommandResult {
+    stdout: """
+      Category: news media
 
-        Work     Rate               Price  Estimated  Free  Billed  Amount
-        copying  color (bulk)  $0.46/page        110   100      10   $4.60
-        copying  paper         $0.10/page         30     -      30   $3.00
+      Work     Rate               Price  Estimated  Free  Billed  Amount
+      copying  color (bulk)  $0.46/page        110   100      10   $4.60
+      copying  paper         $0.10/page         30     -      30   $3.00
 
-        Fee: $7.60
+      Fee: $7.60
 
-        Without    Fee  Saves
-        Maps     $0.00  $7.60
-        Photo    $4.50  $3.10
+      Without    Fee  Saves
+      Maps     $0.00  $7.60
+      Photo    $4.50  $3.10
 
-        """,
-    }
-  })
+      """,
+  }
 }
 
 test "free pages and a line's place go by the ordinary prices" with scenarios {
@@ -743,24 +697,22 @@ test "free pages and a line's place go by the ordinary prices" with scenarios {
     }
     `
 
-  with_examples(() => {
-    expect run_on(schedule, request) == CommandResult {
-      stdout: """
-        Category: news media
+  expect run_on(schedule, request) == CommandResult {
+    stdout: """
+      Category: news media
 
-        Work     Rate                 Price  Estimated  Free  Billed   Amount
-        copying  color (bulk)  $0.0525/page      2,102   100   2,002  $105.11
-        copying  paper           $0.10/page        500     -     500   $50.00
+      Work     Rate                 Price  Estimated  Free  Billed   Amount
+      copying  color (bulk)  $0.0525/page      2,102   100   2,002  $105.11
+      copying  paper           $0.10/page        500     -     500   $50.00
 
-        Fee: $155.11
+      Fee: $155.11
 
-        Without      Fee    Saves
-        Photos     $0.00  $155.11
-        Memos    $105.11   $50.00
+      Without      Fee    Saves
+      Photos     $0.00  $155.11
+      Memos    $105.11   $50.00
 
-        """,
-    }
-  })
+      """,
+  }
 }
 
 test "the threshold is tested on the sum at bulk prices" with scenarios {
@@ -774,22 +726,20 @@ test "the threshold is tested on the sum at bulk prices" with scenarios {
     }
     `
 
-  with_examples(() => {
-    expect run_on(schedule, request) == CommandResult {
-      stdout: """
-        Category: commercial
+  expect run_on(schedule, request) == CommandResult {
+    stdout: """
+      Category: commercial
 
-        Work     Rate               Price  Estimated  Free  Billed   Amount
-        copying  paper (bulk)  $0.08/page      1,500     -   1,500  $120.00
+      Work     Rate               Price  Estimated  Free  Billed   Amount
+      copying  paper (bulk)  $0.08/page      1,500     -   1,500  $120.00
 
-        Fee: $0.00 ($120.00 is below the threshold, and is waived)
+      Fee: $0.00 ($120.00 is below the threshold, and is waived)
 
-        Without    Fee  Saves
-        Emails   $0.00  $0.00
+      Without    Fee  Saves
+      Emails   $0.00  $0.00
 
-        """,
-    }
-  })
+      """,
+  }
 }
 
 test "exempt copying isn't shown at a bulk price" with scenarios {
@@ -803,23 +753,21 @@ test "exempt copying isn't shown at a bulk price" with scenarios {
     }
     `
 
-  with_examples(() => {
-    expect run_on(schedule, request) == CommandResult {
-      stdout: """
-        Category: no copies
+  expect run_on(schedule, request) == CommandResult {
+    stdout: """
+      Category: no copies
 
-        Work     Rate           Price  Estimated  Free  Billed  Amount
-        search   clerical    $20.00/h         1h     -      1h  $20.00
-        copying  paper     $0.10/page      5,000     -  exempt   $0.00
+      Work     Rate           Price  Estimated  Free  Billed  Amount
+      search   clerical    $20.00/h         1h     -      1h  $20.00
+      copying  paper     $0.10/page      5,000     -  exempt   $0.00
 
-        Fee: $20.00
+      Fee: $20.00
 
-        Without    Fee   Saves
-        Emails   $0.00  $20.00
+      Without    Fee   Saves
+      Emails   $0.00  $20.00
 
-        """,
-    }
-  })
+      """,
+  }
 }
 
 test "a shared search and a plan are priced by the pages that are left" with scenarios {
@@ -839,35 +787,33 @@ test "a shared search and a plan are priced by the pages that are left" with sce
     }
     `
 
-  with_examples(() => {
-    expect run_on(schedule, request, "--without Logs --budget 150") == CommandResult {
-      stdout: """
-        Category: commercial
-        Withdrawn: Logs
+  expect run_on(schedule, request, "--without Logs --budget 150") == CommandResult {
+    stdout: """
+      Category: commercial
+      Withdrawn: Logs
 
-        Work     Rate               Price  Estimated  Free  Billed   Amount
-        search   clerical        $20.00/h         1h     -      1h   $20.00
-        copying  paper (bulk)  $0.08/page      2,000     -   2,000  $160.00
+      Work     Rate               Price  Estimated  Free  Billed   Amount
+      search   clerical        $20.00/h         1h     -      1h   $20.00
+      copying  paper (bulk)  $0.08/page      2,000     -   2,000  $160.00
 
-        Fee: $180.00
+      Fee: $180.00
 
-        Without        Fee   Saves
-        Mayor       $90.00  $90.00
-        Deputy     $148.00  $32.00
-        Contracts  $156.00  $24.00
+      Without        Fee   Saves
+      Mayor       $90.00  $90.00
+      Deputy     $148.00  $32.00
+      Contracts  $156.00  $24.00
 
-        Shared search  Fee without    Saves  Goes only without all of
-        Mail archive        $30.00  $150.00  Mayor; Deputy
+      Shared search  Fee without    Saves  Goes only without all of
+      Mail archive        $30.00  $150.00  Mayor; Deputy
 
-        Budget: $150.00
-        Plan: $148.00 (parts kept: 2 of 3; worth kept: 5 of 6)
+      Budget: $150.00
+      Plan: $148.00 (parts kept: 2 of 3; worth kept: 5 of 6)
 
-        Drop    Worth  Fee if put back
-        Deputy      1          $180.00
+      Drop    Worth  Fee if put back
+      Deputy      1          $180.00
 
-        """,
-    }
-  })
+      """,
+  }
 }
 
 // At the ordinary price, the 900 pages would cost $10 more than all 1,000.
@@ -882,26 +828,24 @@ test "dropping a part doesn't raise the fee by losing a bulk price" with scenari
     }
     `
 
-  with_examples(() => {
-    expect run_on(bulk_schedule(bulk_paper), request).stdout.ends_with("""
-      Fee: $80.00
+  expect run_on(bulk_schedule(bulk_paper), request).stdout.ends_with("""
+    Fee: $80.00
 
-      Without               Fee   Saves
-      Emails             $10.00  $70.00
-      Memos    $80.00 or $90.00   $0.00
+    Without               Fee   Saves
+    Emails             $10.00  $70.00
+    Memos    $80.00 or $90.00   $0.00
 
-      Two fees: the lower bills a short order of copies as a bulk order, and the higher doesn't.
+    Two fees: the lower bills a short order of copies as a bulk order, and the higher doesn't.
 
-      """)
+    """)
 
-    expect run_command("schedule request --without Memos").stdout.contains("""
-      Work     Rate               Price  Estimated  Free  Billed  Amount
-      copying  paper (bulk)  $0.08/page        900     -   1,000  $80.00
+  expect run_on(bulk_schedule(bulk_paper), request, "--without Memos").stdout.contains("""
+    Work     Rate               Price  Estimated  Free  Billed  Amount
+    copying  paper (bulk)  $0.08/page        900     -   1,000  $80.00
 
-      Fee: $80.00 or $90.00
+    Fee: $80.00 or $90.00
 
-      """)
-  })
+    """)
 }
 
 test "a wrong bulk price exits with 1, even if the request has no such pages" with scenarios {
@@ -917,9 +861,7 @@ test "a wrong bulk price exits with 1, even if the request has no such pages" wi
   )
 
   request = `{"category": "commercial", "parts": [{"name": "Emails", "pages": {"paper": 50}}]}`
-  with_examples(() => {
-    expect run_on(bulk_schedule(bulk), request) == refusal(1, "schedule: bulk_pages.{message}")
-  })
+  expect run_on(bulk_schedule(bulk), request) == refusal(1, "schedule: bulk_pages.{message}")
 }
 
 test "a part that's entered again with a stray space is refused" with scenarios {
@@ -929,10 +871,8 @@ test "a part that's entered again with a stray space is refused" with scenarios 
     {"name": "Contracts ", "search": {"clerical": "3h 10m"}, "pages": {"paper": 150, "color": 40}}
     `
 
-  with_examples(() => {
-    expect run_on(example_schedule_json, example_request_json.replace("40}}", again), options)
-      == refusal(1, `request: two parts are named "Contracts "`)
-  })
+  expect run_on(example_schedule_json, example_request_json.replace("40}}", again), options)
+    == refusal(1, `request: two parts are named "Contracts "`)
 }
 
 test "a shared search that's entered again with a stray space is refused" with scenarios {
@@ -943,24 +883,21 @@ test "a shared search that's entered again with a stray space is refused" with s
     {"name": "NAME", "parts": ["Mayor's email", "Deputy's email"], "search": {"professional": "7.5h"}
     `
 
-  with_examples(() => {
-    request = example_request_json.replace(`"7.5h"}`, again.replace("NAME", name))
-    expect run_on(example_schedule_json, request)
-      == refusal(1, "request: two shared searches are named \"{name}\"")
-  })
+  request = example_request_json.replace(`"7.5h"}`, again.replace("NAME", name))
+  expect run_on(example_schedule_json, request)
+    == refusal(1, "request: two shared searches are named \"{name}\"")
 }
 
 test "case tells names apart, and what refers to a part has to match its spacing" with scenarios {
   request =
     example_request_json.replace("40}}", `40}}, {"name": "contracts ", "pages": {"paper": 10}}`)
-  with_examples(() => {
-    expect run_on(example_schedule_json, request).stdout.contains("Fee: $442.50\n")
-    expect run_command(`schedule request --without "contracts "`).stdout.contains("Fee: $441.50\n")
-    expect run_command("schedule request --without contracts")
-      == refusal(1, `request: there's no part "contracts" to leave out`)
-    expect run_command("schedule request --budget 100 --keep contracts")
-      == refusal(1, `request: there's no part "contracts" to keep`)
-  })
+  expect run_on(example_schedule_json, request).stdout.contains("Fee: $442.50\n")
+  expect run_on(example_schedule_json, request, `--without "contracts "`).stdout
+    .contains("Fee: $441.50\n")
+  expect run_on(example_schedule_json, request, "--without contracts")
+    == refusal(1, `request: there's no part "contracts" to leave out`)
+  expect run_on(example_schedule_json, request, "--budget 100 --keep contracts")
+    == refusal(1, `request: there's no part "contracts" to keep`)
 }
 
 test "a short order shows both fees, and the quote is compared with each" with scenarios {
@@ -973,25 +910,23 @@ test "a short order shows both fees, and the quote is compared with each" with s
     }
     `
 
-  with_examples(() => {
-    expect run_on(schedule, request) == CommandResult {
-      stdout: """
-        Category: news media
+  expect run_on(schedule, request) == CommandResult {
+    stdout: """
+      Category: news media
 
-        Work     Rate               Price  Estimated  Free  Billed  Amount
-        copying  paper (bulk)  $0.08/page      1,000   100   1,000  $80.00
+      Work     Rate               Price  Estimated  Free  Billed  Amount
+      copying  paper (bulk)  $0.08/page      1,000   100   1,000  $80.00
 
-        Fee: $80.00 or $90.00
-        Quote: $90.00 ($10.00 more than the lower fee; the same as the higher)
+      Fee: $80.00 or $90.00
+      Quote: $90.00 ($10.00 more than the lower fee; the same as the higher)
 
-        Without    Fee   Saves
-        Email    $0.00  $80.00
+      Without    Fee   Saves
+      Email    $0.00  $80.00
 
-        Two fees: the lower bills a short order of copies as a bulk order, and the higher doesn't.
+      Two fees: the lower bills a short order of copies as a bulk order, and the higher doesn't.
 
-        """,
-    }
-  })
+      """,
+  }
 }
 
 test "a fee that's only waived in bulk shows what could be owed" with scenarios {
@@ -1000,29 +935,27 @@ test "a fee that's only waived in bulk shows what could be owed" with scenarios 
     {"category": "commercial", "parts": [{"name": "Email", "pages": {"paper": 900}}]}
     `
 
-  with_examples(() => {
-    expect run_on(schedule, request, "--budget 0") == CommandResult {
-      stdout: """
-        Category: commercial
+  expect run_on(schedule, request, "--budget 0") == CommandResult {
+    stdout: """
+      Category: commercial
 
-        Work     Rate               Price  Estimated  Free  Billed  Amount
-        copying  paper (bulk)  $0.08/page        900     -   1,000  $80.00
+      Work     Rate               Price  Estimated  Free  Billed  Amount
+      copying  paper (bulk)  $0.08/page        900     -   1,000  $80.00
 
-        Fee: $0.00 or $90.00 ($80.00 is below the threshold, and is waived)
+      Fee: $0.00 or $90.00 ($80.00 is below the threshold, and is waived)
 
-        Without    Fee  Saves
-        Email    $0.00  $0.00
+      Without    Fee  Saves
+      Email    $0.00  $0.00
 
-        Two fees: the lower bills a short order of copies as a bulk order, and the higher doesn't.
+      Two fees: the lower bills a short order of copies as a bulk order, and the higher doesn't.
 
-        Budget: $0.00
-        Plan: $0.00 or $90.00 (parts kept: 1 of 1; worth kept: 1 of 1)
+      Budget: $0.00
+      Plan: $0.00 or $90.00 (parts kept: 1 of 1; worth kept: 1 of 1)
 
-        Two fees: the lower bills a short order of copies as a bulk order, and the higher doesn't.
+      Two fees: the lower bills a short order of copies as a bulk order, and the higher doesn't.
 
-        """,
-    }
-  })
+      """,
+  }
 }
 
 test "each fee for a short order has its higher fee, though the whole has none" with scenarios {
@@ -1042,40 +975,38 @@ test "each fee for a short order has its higher fee, though the whole has none" 
     }
     `
 
-  with_examples(() => {
-    expect run_on(schedule, request, "--budget 80") == CommandResult {
-      stdout: """
-        Category: commercial
+  expect run_on(schedule, request, "--budget 80") == CommandResult {
+    stdout: """
+      Category: commercial
 
-        Work     Rate               Price  Estimated  Free  Billed   Amount
-        search   clerical        $20.00/h         1h     -      1h   $20.00
-        copying  paper (bulk)  $0.08/page      1,550     -   1,550  $124.00
+      Work     Rate               Price  Estimated  Free  Billed   Amount
+      search   clerical        $20.00/h         1h     -      1h   $20.00
+      copying  paper (bulk)  $0.08/page      1,550     -   1,550  $124.00
 
-        Fee: $144.00
-        Quote: $150.00 ($6.00 more than the fee)
+      Fee: $144.00
+      Quote: $150.00 ($6.00 more than the fee)
 
-        Without                   Fee   Saves
-        Email                  $90.00  $54.00
-        Contracts  $100.00 or $115.00  $44.00
-        Memos                 $136.00   $8.00
+      Without                   Fee   Saves
+      Email                  $90.00  $54.00
+      Contracts  $100.00 or $115.00  $44.00
+      Memos                 $136.00   $8.00
 
-        Shared search       Fee without   Saves  Goes only without all of
-        File room      $80.00 or $85.00  $64.00  Memos; Contracts
+      Shared search       Fee without   Saves  Goes only without all of
+      File room      $80.00 or $85.00  $64.00  Memos; Contracts
 
-        Two fees: the lower bills a short order of copies as a bulk order, and the higher doesn't.
+      Two fees: the lower bills a short order of copies as a bulk order, and the higher doesn't.
 
-        Budget: $80.00
-        Plan: $80.00 or $85.00 (parts kept: 1 of 3; worth kept: 5 of 7)
+      Budget: $80.00
+      Plan: $80.00 or $85.00 (parts kept: 1 of 3; worth kept: 5 of 7)
 
-        Drop       Worth     Fee if put back
-        Memos          1  $100.00 or $115.00
-        Contracts      1             $136.00
+      Drop       Worth     Fee if put back
+      Memos          1  $100.00 or $115.00
+      Contracts      1             $136.00
 
-        Two fees: the lower bills a short order of copies as a bulk order, and the higher doesn't.
+      Two fees: the lower bills a short order of copies as a bulk order, and the higher doesn't.
 
-        """,
-    }
-  })
+      """,
+  }
 }
 
 test "the higher fee keeps the bulk price of a kind that has reached it" with scenarios {
@@ -1091,31 +1022,29 @@ test "the higher fee keeps the bulk price of a kind that has reached it" with sc
     }
     `
 
-  with_examples(() => {
-    expect run_on(schedule, request, "--budget 100 --keep Email") == CommandResult {
-      stdout: """
-        Category: commercial
+  expect run_on(schedule, request, "--budget 100 --keep Email") == CommandResult {
+    stdout: """
+      Category: commercial
 
-        Work     Rate               Price  Estimated  Free  Billed  Amount
-        copying  color (bulk)  $0.30/page        100     -     100  $30.00
-        copying  paper (bulk)  $0.08/page      1,000     -   1,000  $80.00
+      Work     Rate               Price  Estimated  Free  Billed  Amount
+      copying  color (bulk)  $0.30/page        100     -     100  $30.00
+      copying  paper (bulk)  $0.08/page      1,000     -   1,000  $80.00
 
-        Fee: $110.00
+      Fee: $110.00
 
-        Without                 Fee    Saves
-        Email                 $0.10  $109.90
-        Memos    $110.00 or $129.90    $0.00
+      Without                 Fee    Saves
+      Email                 $0.10  $109.90
+      Memos    $110.00 or $129.90    $0.00
 
-        Two fees: the lower bills a short order of copies as a bulk order, and the higher doesn't.
+      Two fees: the lower bills a short order of copies as a bulk order, and the higher doesn't.
 
-        Budget: $100.00
-        No plan: the parts to keep cost $110.00 or $129.90
+      Budget: $100.00
+      No plan: the parts to keep cost $110.00 or $129.90
 
-        Two fees: the lower bills a short order of copies as a bulk order, and the higher doesn't.
+      Two fees: the lower bills a short order of copies as a bulk order, and the higher doesn't.
 
-        """,
-    }
-  })
+      """,
+  }
 }
 
 // The example, with 7.5h of search under the mayor's email, and this much under the deputy's.
@@ -1126,67 +1055,63 @@ fn example_with_own_searches(deputy_time: Str) -> Text {
 }
 
 test "a search that's also under each of its parts is charged, and warned of" with scenarios {
-  with_examples(() => {
-    expect run_on(example_schedule_json, example_with_own_searches("7h 30m")) == CommandResult {
-      stdout: """
-        Category: other
+  expect run_on(example_schedule_json, example_with_own_searches("7h 30m")) == CommandResult {
+    stdout: """
+      Category: other
 
-        Work     Rate               Price  Estimated  Free   Billed   Amount
-        search   professional    $45.00/h    22h 30m    2h  20h 30m  $922.50
-        search   clerical        $20.00/h     3h 10m     -   3h 15m   $65.00
-        review   attorney        $80.00/h        13h     -   exempt    $0.00
-        copying  color         $0.50/page         40    40        0    $0.00
-        copying  paper         $0.10/page      1,350    60    1,290  $129.00
+      Work     Rate               Price  Estimated  Free   Billed   Amount
+      search   professional    $45.00/h    22h 30m    2h  20h 30m  $922.50
+      search   clerical        $20.00/h     3h 10m     -   3h 15m   $65.00
+      review   attorney        $80.00/h        13h     -   exempt    $0.00
+      copying  color         $0.50/page         40    40        0    $0.00
+      copying  paper         $0.10/page      1,350    60    1,290  $129.00
 
-        Fee: $1,116.50
-        Quote: $1,850.00 ($733.50 more than the fee)
-        Check: Mail archive may also be entered under each of its parts
+      Fee: $1,116.50
+      Quote: $1,850.00 ($733.50 more than the fee)
+      Check: Mail archive may also be entered under each of its parts
 
-        Without               Fee    Saves
-        Mayor's email     $689.00  $427.50
-        Deputy's email    $749.00  $367.50
-        Contracts       $1,032.50   $84.00
+      Without               Fee    Saves
+      Mayor's email     $689.00  $427.50
+      Deputy's email    $749.00  $367.50
+      Contracts       $1,032.50   $84.00
 
-        Shared search  Fee without      Saves  Goes only without all of
-        Mail archive        $34.00  $1,082.50  Mayor's email; Deputy's email
+      Shared search  Fee without      Saves  Goes only without all of
+      Mail archive        $34.00  $1,082.50  Mayor's email; Deputy's email
 
-        """,
-    }
-  })
+      """,
+  }
 }
 
 test "there's no warning while a part with another time remains" with scenarios {
   request = example_with_own_searches("8h")
     .replace("40}}", `40}}, {"name": "contracts", "pages": {"paper": 10}}`)
 
-  with_examples(() => {
-    expect run_on(example_schedule_json, request) == CommandResult {
-      stdout: """
-        Category: other
+  expect run_on(example_schedule_json, request) == CommandResult {
+    stdout: """
+      Category: other
 
-        Work     Rate               Price  Estimated  Free  Billed   Amount
-        search   professional    $45.00/h        23h    2h     21h  $945.00
-        search   clerical        $20.00/h     3h 10m     -  3h 15m   $65.00
-        review   attorney        $80.00/h        13h     -  exempt    $0.00
-        copying  color         $0.50/page         40    40       0    $0.00
-        copying  paper         $0.10/page      1,360    60   1,300  $130.00
+      Work     Rate               Price  Estimated  Free  Billed   Amount
+      search   professional    $45.00/h        23h    2h     21h  $945.00
+      search   clerical        $20.00/h     3h 10m     -  3h 15m   $65.00
+      review   attorney        $80.00/h        13h     -  exempt    $0.00
+      copying  color         $0.50/page         40    40       0    $0.00
+      copying  paper         $0.10/page      1,360    60   1,300  $130.00
 
-        Fee: $1,140.00
-        Quote: $1,850.00 ($710.00 more than the fee)
+      Fee: $1,140.00
+      Quote: $1,850.00 ($710.00 more than the fee)
 
-        Without               Fee    Saves
-        Mayor's email     $712.50  $427.50
-        Deputy's email    $750.00  $390.00
-        Contracts       $1,056.00   $84.00
-        contracts       $1,139.00    $1.00
+      Without               Fee    Saves
+      Mayor's email     $712.50  $427.50
+      Deputy's email    $750.00  $390.00
+      Contracts       $1,056.00   $84.00
+      contracts       $1,139.00    $1.00
 
-        Shared search  Fee without      Saves  Goes only without all of
-        Mail archive        $35.00  $1,105.00  Mayor's email; Deputy's email
+      Shared search  Fee without      Saves  Goes only without all of
+      Mail archive        $35.00  $1,105.00  Mayor's email; Deputy's email
 
-        """,
-    }
+      """,
+  }
 
-    expect run_command(`schedule request --without "Deputy's email"`).stdout
-      .contains("Fee: $750.00\nCheck: Mail archive may also be entered under each of its parts\n\n")
-  })
+  expect run_on(example_schedule_json, request, `--without "Deputy's email"`).stdout
+    .contains("Fee: $750.00\nCheck: Mail archive may also be entered under each of its parts\n\n")
 }
