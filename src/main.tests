@@ -1,6 +1,8 @@
 // These tests run the real main on a simulated machine.
 import server/scenarios { CommandResult, run_command, write_file }
-import ./tests/helpers { example_request_json, example_schedule_json }
+import ./amounts { Count, Time }
+import ./request { Part, SharedSearch }
+import ./tests/helpers { example_request, example_request_json, example_schedule_json }
 
 // Runs the command on a new machine that has just these files, each a name and its text.
 fn run_with_files(files: [(Str, Str)], arguments: Str) -> CommandResult {
@@ -16,6 +18,11 @@ fn run_on(schedule: Str, request: Str, options: Str = "") -> CommandResult {
 
 fn run_example(options: Str = "") -> CommandResult {
   run_on(example_schedule_json, example_request_json, options)
+}
+
+// Runs the command on the example's schedule, and a request that's built in code.
+fn run_on_request(request: Request, options: Str = "") -> CommandResult {
+  run_on(example_schedule_json, json.encode(request), options)
 }
 
 const example_report = """
@@ -71,11 +78,19 @@ fn refusal(exit_code: u8, message: Str) -> CommandResult {
 
 test "a mistake in the request exits with 1, and says what it is" with scenarios {
   (right, wrong, message) = each(
-    (`"other"`, `"student"`, `the schedule has no category "student"`),
-    (`"9h"`, `9`, `parts[0].review.attorney: must be a string`),
+    (`"category": "other"`, `"category": "student"`, `the schedule has no category "student"`),
+    (`"attorney": "9h"`, `"attorney": 9`, `parts[0].review.attorney: must be a string`),
     (`"quote"`, `"quoted"`, `quoted: line 3: quoted isn't allowed here. Did you mean quote?`),
-    (`1850`, `1,850`, `must be JSON, but has a syntax error at line 3, column 14`),
-    (`900`, `9223372036854775807`, `the request's totals are too large to work out`),
+    (
+      `"quote": 1850`,
+      `"quote": 1,850`,
+      `must be JSON, but has a syntax error at line 3, column 14`,
+    ),
+    (
+      `"paper": 900`,
+      `"paper": 9223372036854775807`,
+      `the request's totals are too large to work out`,
+    ),
   )
 
   request = example_request_json.replace(right, wrong)
@@ -97,37 +112,45 @@ test "a shared search is still charged when one of its parts is withdrawn" with 
 }
 
 test "only the totals of the parts that remain have to fit" with scenarios {
-  request = example_request_json.replace("900", "9223372036854775807")
-  result = run_on(example_schedule_json, request, `--without "Mayor's email"`)
+  var request = example_request()
+  request.parts[0].pages["paper"] = Int.max_value()
+  result = run_on_request(request, `--without "Mayor's email"`)
   expect result.exit_code == 0 and result.stdout.contains("Fee: $351.50\n")
 }
 
 test "withdrawing parts doesn't hide a mistake in them" with scenarios {
-  (right, wrong, message) = each(
-    (`"Contracts"`, `"Mayor's email"`, `two parts are named "Mayor's email"`),
+  without_emails = `--without "Mayor's email" --without "Deputy's email"`
+
+  var repeated_part = example_request()
+  repeated_part.parts[2].name = "Mayor's email"
+
+  var unknown_kind = example_request()
+  unknown_kind.parts[0].pages = Map.of_pairs([("vellum", 900)])
+
+  var unknown_grade = example_request()
+  unknown_grade.shared_searches[0].search = Map.of_pairs([("intern", Time { minutes: 450 })])
+
+  var repeated_search = example_request()
+  repeated_search.shared_searches.insert(0, SharedSearch {
+    name: "Mail archive",
+    parts: ["Contracts"],
+    search: Map(),
+  })
+
+  (request, message) = each(
+    (repeated_part, `two parts are named "Mayor's email"`),
     (
-      `{"paper": 900}`,
-      `{"vellum": 900}`,
+      unknown_kind,
       `the schedule has no page rate "vellum", which "Mayor's email" uses for copying`,
     ),
     (
-      `"professional"`,
-      `"intern"`,
+      unknown_grade,
       `the schedule has no hourly rate "intern", which "Mail archive" uses for search`,
     ),
-    (
-      `"shared_searches": [`,
-      `"shared_searches": [{"name": "Mail archive", "parts": ["Contracts"], "search": {}},`,
-      `two shared searches are named "Mail archive"`,
-    ),
+    (repeated_search, `two shared searches are named "Mail archive"`),
   )
 
-  request = example_request_json.replace(right, wrong)
-  expect run_on(
-    example_schedule_json,
-    request,
-    `--without "Mayor's email" --without "Deputy's email"`,
-  ) == refusal(1, "request: {message}")
+  expect run_on_request(request, without_emails) == refusal(1, "request: {message}")
 }
 
 test "other refusals name the file at fault" with scenarios {
@@ -310,31 +333,29 @@ test "labor at $0 takes no free time, and is rounded or exempt like any other" w
 }
 
 test "a search that names a part twice is refused, even if that part is withdrawn" with scenarios {
-  (parts, options, repeated) = each(
-    (`["Mayor's email", "Mayor's email"]`, "", "Mayor's email"),
-    (`["Mayor's email", "Mayor's email"]`, `--without "Mayor's email"`, "Mayor's email"),
-    (
-      `["Deputy's email", "Mayor's email", "Deputy's email", "Deputy's email"]`,
-      `--without "Deputy's email"`,
-      "Deputy's email",
-    ),
+  (mayor, deputy) = ("Mayor's email", "Deputy's email")
+  choice: (List<Text>, Str, Str) = each(
+    ([mayor, mayor], "", mayor),
+    ([mayor, mayor], `--without "Mayor's email"`, mayor),
+    ([deputy, mayor, deputy, deputy], `--without "Deputy's email"`, deputy),
   )
 
-  request = example_request_json.replace(`["Mayor's email", "Deputy's email"]`, parts)
-  expect run_on(example_schedule_json, request, options)
+  (parts, options, repeated) = choice
+  var request = example_request()
+  request.shared_searches[0].parts = parts
+  expect run_on_request(request, options)
     == refusal(1, "request: the search \"Mail archive\" names \"{repeated}\" twice")
 }
 
 test "two searches may name one part, and --without may name it twice" with scenarios {
-  second = `
-    "7.5h"}
-    },
-    {"name": "Clerk's files", "parts": ["Mayor's email", "Contracts"], "search": {"clerical": "50m"}
-    `
+  var request = example_request()
+  request.shared_searches.push(SharedSearch {
+    name: "Clerk's files",
+    parts: ["Mayor's email", "Contracts"],
+    search: Map.of_pairs([("clerical", Time { minutes: 50 })]),
+  })
 
-  request = example_request_json.replace(`"7.5h"}`, second)
-  result =
-    run_on(example_schedule_json, request, `--without "Deputy's email" --without "Deputy's email"`)
+  result = run_on_request(request, `--without "Deputy's email" --without "Deputy's email"`)
   expect result == CommandResult {
     stdout: """
       Category: other
@@ -414,10 +435,20 @@ test "a search's saving includes any other search that only its parts need" with
 }
 
 test "a worth changes no fee, and a wrong one is refused even if it's withdrawn" with scenarios {
-  request = example_request_json.replace(`900}`, `900}, "worth": 100`)
-  expect run_on(example_schedule_json, request) == CommandResult { stdout: example_report }
+  var request = example_request()
+  request.parts[0].worth = 100
+  expect run_on_request(request) == CommandResult { stdout: example_report }
 
-  worthless = example_request_json.replace(`900}`, `900}, "worth": 0`)
+  worthless = `
+    {
+      "category": "other",
+      "parts": [
+        {"name": "Mayor's email", "pages": {"paper": 900}, "worth": 0},
+        {"name": "Contracts", "pages": {"paper": 150}}
+      ]
+    }
+    `
+
   expect run_on(example_schedule_json, worthless, `--without "Mayor's email"`)
     == refusal(1, "request: parts[0].worth: must be 1 to 100")
 }
@@ -440,8 +471,9 @@ test "--budget adds a plan after the report" with scenarios {
 }
 
 test "a plan keeps the most worth, and may spend the whole budget" with scenarios {
-  request = example_request_json.replace(`900}`, `900}, "worth": 5`)
-  expect run_on(example_schedule_json, request, "--budget 327.50") == example_with_plan("""
+  var request = example_request()
+  request.parts[0].worth = 5
+  expect run_on_request(request, "--budget 327.50") == example_with_plan("""
     Budget: $327.50
     Plan: $327.50 (parts kept: 1 of 3; worth kept: 5 of 7)
 
@@ -545,8 +577,8 @@ test "a part that's withdrawn or unknown can't be kept" with scenarios {
 }
 
 test "a plan for 21 parts is refused until one is kept or withdrawn" with scenarios {
-  parts = List.filled_by(21, n => `{"name": "pN", "pages": {"paper": 10}}`.replace("N", "{n + 1}"))
-  request = `{"category": "other", "parts": [PARTS]}`.replace("PARTS", parts.join(", "))
+  parts = List.filled_by(21, n => Part { name: "p{n + 1}", pages: Map.of_pairs([("paper", 10)]) })
+  request = json.encode(Request { category: "other", parts })
   expect run_on(plain_schedule, request, "--budget 5")
     == refusal(1, "request: more than 20 parts could be dropped, so keep or withdraw some")
   expect run_on(plain_schedule, request, "--budget 20 --keep p21 --keep p21").stdout
@@ -866,37 +898,26 @@ test "a wrong bulk price exits with 1, even if the request has no such pages" wi
 
 test "a part that's entered again with a stray space is refused" with scenarios {
   options = each("", "--without Contracts", `--without "Contracts "`, "--budget 100")
-  again = `
-    40}},
-    {"name": "Contracts ", "search": {"clerical": "3h 10m"}, "pages": {"paper": 150, "color": 40}}
-    `
-
-  expect run_on(example_schedule_json, example_request_json.replace("40}}", again), options)
-    == refusal(1, `request: two parts are named "Contracts "`)
+  var request = example_request()
+  request.parts.push(Part { ..request.parts[2], name: "Contracts " })
+  expect run_on_request(request, options) == refusal(1, `request: two parts are named "Contracts "`)
 }
 
 test "a shared search that's entered again with a stray space is refused" with scenarios {
   name = each("Mail archive ", "Mail \u{a0}archive")
-  again = `
-    "7.5h"}
-    },
-    {"name": "NAME", "parts": ["Mayor's email", "Deputy's email"], "search": {"professional": "7.5h"}
-    `
-
-  request = example_request_json.replace(`"7.5h"}`, again.replace("NAME", name))
-  expect run_on(example_schedule_json, request)
-    == refusal(1, "request: two shared searches are named \"{name}\"")
+  var request = example_request()
+  request.shared_searches.push(SharedSearch { ..request.shared_searches[0], name })
+  expect run_on_request(request) == refusal(1, "request: two shared searches are named \"{name}\"")
 }
 
 test "case tells names apart, and what refers to a part has to match its spacing" with scenarios {
-  request =
-    example_request_json.replace("40}}", `40}}, {"name": "contracts ", "pages": {"paper": 10}}`)
-  expect run_on(example_schedule_json, request).stdout.contains("Fee: $442.50\n")
-  expect run_on(example_schedule_json, request, `--without "contracts "`).stdout
-    .contains("Fee: $441.50\n")
-  expect run_on(example_schedule_json, request, "--without contracts")
+  var request = example_request()
+  request.parts.push(Part { name: "contracts ", pages: Map.of_pairs([("paper", 10)]) })
+  expect run_on_request(request).stdout.contains("Fee: $442.50\n")
+  expect run_on_request(request, `--without "contracts "`).stdout.contains("Fee: $441.50\n")
+  expect run_on_request(request, "--without contracts")
     == refusal(1, `request: there's no part "contracts" to leave out`)
-  expect run_on(example_schedule_json, request, "--budget 100 --keep contracts")
+  expect run_on_request(request, "--budget 100 --keep contracts")
     == refusal(1, `request: there's no part "contracts" to keep`)
 }
 
@@ -1047,15 +1068,17 @@ test "the higher fee keeps the bulk price of a kind that has reached it" with sc
   }
 }
 
-// The example, with 7.5h of search under the mayor's email, and this much under the deputy's.
-fn example_with_own_searches(deputy_time: Str) -> Text {
-  example_request_json
-    .replace(`900}`, `900}, "search": {"professional": "7.5h"}`)
-    .replace(`300}`, `300}, "search": {"professional": "TIME"}`.replace("TIME", deputy_time))
+// The example, with the mail archive's 7.5h of search under the mayor's email as well, and this
+// many minutes under the deputy's.
+fn example_with_own_searches(deputy_minutes: Count) -> Request {
+  var request = example_request()
+  request.parts[0].search["professional"] = Time { minutes: 450 }
+  request.parts[1].search["professional"] = Time { minutes: deputy_minutes }
+  request
 }
 
 test "a search that's also under each of its parts is charged, and warned of" with scenarios {
-  expect run_on(example_schedule_json, example_with_own_searches("7h 30m")) == CommandResult {
+  expect run_on_request(example_with_own_searches(deputy_minutes: 450)) == CommandResult {
     stdout: """
       Category: other
 
@@ -1083,10 +1106,9 @@ test "a search that's also under each of its parts is charged, and warned of" wi
 }
 
 test "there's no warning while a part with another time remains" with scenarios {
-  request = example_with_own_searches("8h")
-    .replace("40}}", `40}}, {"name": "contracts", "pages": {"paper": 10}}`)
-
-  expect run_on(example_schedule_json, request) == CommandResult {
+  var request = example_with_own_searches(deputy_minutes: 480)
+  request.parts.push(Part { name: "contracts", pages: Map.of_pairs([("paper", 10)]) })
+  expect run_on_request(request) == CommandResult {
     stdout: """
       Category: other
 
@@ -1112,6 +1134,6 @@ test "there's no warning while a part with another time remains" with scenarios 
       """,
   }
 
-  expect run_on(example_schedule_json, request, `--without "Deputy's email"`).stdout
+  expect run_on_request(request, `--without "Deputy's email"`).stdout
     .contains("Fee: $750.00\nCheck: Mail archive may also be entered under each of its parts\n\n")
 }
