@@ -164,3 +164,48 @@ test "labor at $0 takes no free time, and is rounded or exempt like any other" w
       """,
   }
 }
+
+test "free time that covers only search leaves review to be billed, and rounded down"
+    with scenarios {
+  schedule = `
+    {
+      "hourly_rates": {"clerk": 20, "attorney": 90},
+      "round_labor": {"to": "1h", "direction": "down"},
+      "categories": {
+        "other": {
+          "pays_for": ["search", "review", "copying"],
+          "free_time": "2h",
+          "free_time_covers": ["search"]
+        }
+      }
+    }
+    `
+  request = `
+    {
+      "category": "other",
+      "quote": 150,
+      "parts": [
+        {"name": "Complaints", "search": {"clerk": "1h"}, "review": {"attorney": "2h 30m"}},
+        {"name": "Findings", "review": {"attorney": "29m"}}
+      ]
+    }
+    `
+
+  expect run_on(schedule, request) == CommandResult {
+    stdout: """
+      Category: other
+
+      Work    Rate         Price  Estimated  Free  Billed   Amount
+      search  clerk     $20.00/h         1h    1h      0m    $0.00
+      review  attorney  $90.00/h     2h 59m     -      2h  $180.00
+
+      Fee: $180.00
+      Quote: $150.00 ($30.00 less than the fee)
+
+      Without         Fee    Saves
+      Complaints    $0.00  $180.00
+      Findings    $180.00    $0.00
+
+      """,
+  }
+}

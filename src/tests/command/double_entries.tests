@@ -3,7 +3,7 @@ import server/scenarios { CommandResult }
 import /src/amounts { Count, Time }
 import /src/request { Part, Request }
 import ../helpers { example_request }
-import ./setup { run_on_request }
+import ./setup { run_on, run_on_request }
 
 // The example, with the mail archive's 7.5h of search under the mayor's email as well, and this
 // many minutes under the deputy's.
@@ -73,4 +73,53 @@ test "there's no warning while a part with another time remains" with scenarios 
 
   expect run_on_request(request, `--without "Deputy's email"`).stdout
     .contains("Fee: $750.00\nCheck: Mail archive may also be entered under each of its parts\n\n")
+}
+
+test "a warning goes by the parts that remain, whose odd names are listed in quotes"
+    with scenarios {
+  schedule = `
+    {
+      "hourly_rates": {"clerk": 20},
+      "page_rates": {"paper": 0.1},
+      "categories": {"commercial": {"pays_for": ["search", "review", "copying"]}}
+    }
+    `
+  request = `
+    {
+      "category": "commercial",
+      "parts": [
+        {"name": "Memos; logs", "search": {"clerk": "1h"}},
+        {"name": "\"Final\" drafts", "search": {"clerk": "60m"}},
+        {"name": "Maps", "pages": {"paper": 50}}
+      ],
+      "shared_searches": [
+        {
+          "name": "File room",
+          "parts": ["Memos; logs", "\"Final\" drafts", "Maps"],
+          "search": {"clerk": "1h"}
+        }
+      ]
+    }
+    `
+
+  expect run_on(schedule, request, "--without Maps") == CommandResult {
+    stdout: """
+      Category: commercial
+      Withdrawn: Maps
+
+      Work    Rate      Price  Estimated  Free  Billed  Amount
+      search  clerk  $20.00/h         3h     -      3h  $60.00
+
+      Fee: $60.00
+      Check: File room may also be entered under each of its parts
+
+      Without            Fee   Saves
+      Memos; logs     $40.00  $20.00
+      "Final" drafts  $40.00  $20.00
+
+      Shared search  Fee without   Saves  Goes only without all of
+      File room            $0.00  $60.00  "Memos; logs"; """Final"" drafts"
+
+      """,
+  }
 }

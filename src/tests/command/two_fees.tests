@@ -180,3 +180,85 @@ test "the higher fee keeps the bulk price of a kind that has reached it" with sc
       """,
   }
 }
+
+test "there's one fee if both are waived" with scenarios {
+  schedule = `
+    {
+      "hourly_rates": {"clerk": 20},
+      "page_rates": {"paper": 0.1},
+      "categories": {"commercial": {"pays_for": ["search", "review", "copying"]}},
+      "bulk_pages": {"paper": {"from": 1000, "price": 0.08}},
+      "waive_below": 100
+    }
+    `
+  request = `
+    {
+      "category": "commercial",
+      "quote": 90,
+      "parts": [{"name": "Email", "pages": {"paper": 900}}]
+    }
+    `
+
+  expect run_on(schedule, request) == CommandResult {
+    stdout: """
+      Category: commercial
+
+      Work     Rate               Price  Estimated  Free  Billed  Amount
+      copying  paper (bulk)  $0.08/page        900     -   1,000  $80.00
+
+      Fee: $0.00 ($80.00 is below the threshold, and is waived)
+      Quote: $90.00 ($90.00 more than the fee)
+
+      Without    Fee  Saves
+      Email    $0.00  $0.00
+
+      """,
+  }
+}
+
+test "a fee that reads \"or more\" is a pair, in the report and in the plan" with scenarios {
+  schedule = `
+    {
+      "page_rates": {"paper": 5},
+      "bulk_pages": {"paper": {"from": 1000000000000000000, "price": 0.0001}},
+      "categories": {"commercial": {"pays_for": ["search", "review", "copying"]}}
+    }
+    `
+  request = `
+    {
+      "category": "commercial",
+      "quote": 5,
+      "parts": [
+        {"name": "Everything", "pages": {"paper": 900000000000000000}},
+        {"name": "Index", "pages": {"paper": 1}}
+      ]
+    }
+    `
+
+  expect run_on(schedule, request, "--budget 10") == CommandResult {
+    stdout: """
+      Category: commercial
+
+      Work     Rate                 Price                Estimated  Free                     Billed                   Amount
+      copying  paper (bulk)  $0.0001/page  900,000,000,000,000,001     -  1,000,000,000,000,000,000  $100,000,000,000,000.00
+
+      Fee: $100,000,000,000,000.00 or more
+      Quote: $5.00 ($99,999,999,999,995.00 less than the fee)
+
+      Without                                 Fee                   Saves
+      Everything                            $5.00  $99,999,999,999,995.00
+      Index       $100,000,000,000,000.00 or more                   $0.00
+
+      Two fees: the lower bills a short order of copies as a bulk order, and the higher doesn't.
+
+      Budget: $10.00
+      Plan: $5.00 (parts kept: 1 of 2; worth kept: 1 of 2)
+
+      Drop        Worth                  Fee if put back
+      Everything      1  $100,000,000,000,000.00 or more
+
+      Two fees: the lower bills a short order of copies as a bulk order, and the higher doesn't.
+
+      """,
+  }
+}

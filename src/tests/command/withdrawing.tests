@@ -3,7 +3,7 @@ import server/scenarios { CommandResult }
 import /src/amounts { Time }
 import /src/request { SharedSearch }
 import ../helpers { example_request }
-import ./setup { run_example, run_on_request }
+import ./setup { run_example, run_on, run_on_request }
 
 test "--without withdraws parts, and with the last of them their shared search" with scenarios {
   result = run_example(`--without "Mayor's email" --without "Deputy's email"`)
@@ -76,6 +76,37 @@ test "two searches may name one part, and --without may name it twice" with scen
       Shared search  Fee without    Saves  Goes only without all of
       Clerk's files        $0.00  $426.50  Mayor's email; Contracts
       Mail archive        $49.00  $377.50  Mayor's email
+
+      """,
+  }
+}
+
+test "withdrawing the only part leaves no bill, and an empty plan" with scenarios {
+  schedule = `
+    {
+      "hourly_rates": {"clerk": 20},
+      "page_rates": {"paper": 0.1},
+      "categories": {"commercial": {"pays_for": ["search", "review", "copying"]}}
+    }
+    `
+  request = `
+    {
+      "category": "commercial",
+      "quote": 40,
+      "parts": [{"name": "Email", "pages": {"paper": 100}}],
+      "shared_searches": [{"name": "Server", "parts": ["Email"], "search": {"clerk": "1h"}}]
+    }
+    `
+
+  expect run_on(schedule, request, "--without Email --budget 0") == CommandResult {
+    stdout: """
+      Category: commercial
+      Withdrawn: Email
+
+      Fee: $0.00
+
+      Budget: $0.00
+      Plan: $0.00 (parts kept: 0 of 0; worth kept: 0 of 0)
 
       """,
   }
