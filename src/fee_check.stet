@@ -1,6 +1,7 @@
 // The library's core. `check` recomputes an agency's fee for a records request, compares it
 // with the agency's quote, and prices the request without each part and each shared search.
 import ./amounts { Amount, TooLarge }
+import ./answers
 import ./double_entry
 import ./entered
 import ./estimate { Estimate, Task }
@@ -44,7 +45,7 @@ pub fn check(schedule: Schedule, request: Request) -> Findings {
   claim if schedule.tariff_for(request.category) is some(tariff)
       and entered.is_sound(tariff.charges, request.parts, request.shared_searches) {
     if rules.fits(tariff, entered.workload(tariff, request, [])) {
-      succeeds and are_right_findings(tariff, request, result)
+      succeeds and answers.are_right_findings(tariff, request, result)
     } else {
       fails TooLarge
     }
@@ -88,7 +89,7 @@ fn findings_for(request: Request, tariff: Tariff, tasks: [Task]) -> Findings {
   )
 
   claim succeeds == rules.fits(tariff, entered.workload(tariff, request, []))
-  claim if succeeds { are_right_findings(tariff, request, result) }
+  claim if succeeds { answers.are_right_findings(tariff, request, result) }
 
   prove rules.workload_of(tariff, tasks, []) == entered.workload(tariff, request, [])
   priced = estimate.price(tariff, tasks, request.parts.size)
@@ -98,7 +99,7 @@ fn findings_for(request: Request, tariff: Tariff, tasks: [Task]) -> Findings {
   for at, part in request.parts {
     invariant omissions.size == at and every done, omission in omissions {
       omission.part == request.parts[done].name
-        and is_right_omission(tariff, request, fee, omission)
+        and answers.is_right_omission(tariff, request, fee, omission)
     }
 
     prove entered.are_same_parts(request, [at], [part.name])
@@ -131,13 +132,14 @@ fn findings_for(request: Request, tariff: Tariff, tasks: [Task]) -> Findings {
 fn omit_searches(request: Request, priced: Estimate) -> List<SearchOmission> {
   proved require is_estimate_for(request, priced)
 
-  claim succeeds and are_right_search_omissions(priced.tariff, request, priced.bill.fee, result)
+  claim succeeds
+    and answers.are_right_search_omissions(priced.tariff, request, priced.bill.fee, result)
 
   positions = request.part_positions()
   var omissions = List<SearchOmission>()
   for at, shared in request.shared_searches {
     invariant omissions.size == at and every done, omission in omissions {
-      is_for(omission, request.shared_searches[done])
+      answers.is_for(omission, request.shared_searches[done])
         and omission.fee.units == entered.fee_without(priced.tariff, request, omission.parts)
         and entered.is_higher_without(priced.tariff, request, omission.parts, omission.higher_fee)
         and omission.fee + omission.saving == priced.bill.fee
@@ -183,101 +185,6 @@ internal proof fn names_give_the_same_fee(
     == entered.fee_without(priced.tariff, request, names)
   claim rules.higher_without(priced.tariff, priced.tally.tasks, positions)
     == rules.higher_fee(priced.tariff, entered.workload(priced.tariff, request, names))
-}
-
-pub spec fn are_right_findings(tariff: Tariff, request: Request, findings: Findings) -> Bool {
-  workload = entered.workload(tariff, request, [])
-  (bill, omissions) = (findings.bill, findings.omissions)
-  rules.is_right_bill(tariff, workload, bill)
-    and rules.gives_allowances(tariff, workload, bill)
-    and is_right_verdict(findings.verdict, request.quote, bill.fee)
-    and (match bill.higher_fee {
-      :exactly(higher) => is_right_verdict(findings.higher_verdict, request.quote, higher)
-      :too_large => findings.higher_verdict is none
-    })
-    and lists_every_part(request, omissions)
-    and (every omission in omissions { is_right_omission(tariff, request, bill.fee, omission) })
-    and (every at in 1..omissions.size {
-      is_ranked_before(request, omissions[at - 1], omissions[at])
-    })
-    and are_right_search_omissions(tariff, request, bill.fee, findings.search_omissions)
-    and findings.possible_double_entries == entered.possible_double_entries(request)
-}
-
-spec fn lists_every_part(request: Request, omissions: [Omission]) -> Bool {
-  omissions.size == request.parts.size
-    and (every part in request.parts {
-      any omission in omissions { omission.part == part.name }
-    })
-    and every omission in omissions { entered.has_part(request.parts, omission.part) }
-}
-
-spec fn is_right_omission(
-  tariff: Tariff,
-  request: Request,
-  fee: Amount,
-  omission: Omission,
-) -> Bool {
-  omission.fee.units == entered.fee_without(tariff, request, [omission.part])
-    and entered.is_higher_without(tariff, request, [omission.part], omission.higher_fee)
-    and omission.fee + omission.saving == fee
-}
-
-// The larger saving comes first, and parts that save the same stay in the request's order.
-spec fn is_ranked_before(request: Request, first: Omission, second: Omission) -> Bool {
-  if first.saving != second.saving { return first.saving > second.saving }
-  every at, part in request.parts {
-    part.name != first.part or not entered.has_part(request.parts[..at], second.part)
-  }
-}
-
-// Each shared search is listed once, with the fee without all of its parts. They're ranked as the
-// parts are.
-spec fn are_right_search_omissions(
-  tariff: Tariff,
-  request: Request,
-  fee: Amount,
-  omissions: [SearchOmission],
-) -> Bool {
-  searches = request.shared_searches
-  omissions.size == searches.size
-    and (every shared in searches {
-      any omission in omissions { is_for(omission, shared) }
-    })
-    and (every omission in omissions {
-      (any shared in searches { is_for(omission, shared) })
-        and omission.fee.units == entered.fee_without(tariff, request, omission.parts)
-        and entered.is_higher_without(tariff, request, omission.parts, omission.higher_fee)
-        and omission.fee + omission.saving == fee
-    })
-    and every at in 1..omissions.size {
-      is_search_ranked_before(searches, omissions[at - 1], omissions[at])
-    }
-}
-
-spec fn is_for(omission: SearchOmission, shared: SharedSearch) -> Bool {
-  omission.search == shared.name and omission.parts == shared.parts
-}
-
-spec fn is_search_ranked_before(
-  searches: [SharedSearch],
-  first: SearchOmission,
-  second: SearchOmission,
-) -> Bool {
-  if first.saving != second.saving { return first.saving > second.saving }
-  every at, shared in searches {
-    shared.name != first.search or every earlier in searches[..at] { earlier.name != second.search }
-  }
-}
-
-spec fn is_right_verdict(verdict: Verdict?, quote: Amount?, fee: Amount) -> Bool {
-  quoted = quote else return verdict is none
-  outcome = verdict else return false
-  match outcome {
-    :matches => quoted == fee
-    :too_high(gap) => gap > 0 and quoted == fee + gap
-    :too_low(gap) => gap > 0 and quoted + gap == fee
-  }
 }
 
 fn compare(quote: Amount, fee: Amount) -> Verdict {
