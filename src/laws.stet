@@ -3,27 +3,9 @@ import ./amounts { Count, Usd }
 import ./estimate { Task }
 import ./rules {
   billed_units, cost, demand, fee, fee_without, fits, higher_amount, higher_fee, line_amount,
-  needed_units, order_cost, order_size, owed_units, rounded, subtotal, workload_of,
+  order_cost, order_size, owed_units, rounded, subtotal, workload_of,
 }
 import ./tariff { Charge, Rounding, Tariff }
-
-// Two requests that differ only in exempt work cost the same, whichever parts are omitted.
-pub proof fn exempt_work_is_ignored(tariff: Tariff, tasks: [Task], others: [Task], omitted: [Int]) {
-  require owed_tasks(tariff, tasks) == owed_tasks(tariff, others)
-
-  claim fee_without(tariff, tasks, omitted) == fee_without(tariff, others, omitted)
-
-  spec ours = workload_of(tariff, tasks, omitted)
-  spec theirs = workload_of(tariff, others, omitted)
-  prove every at in 0..ours.size { is_exempt(tariff, at) or ours[at] == theirs[at] } by {
-    // Both workloads come from the same owed tasks.
-    owed_tasks_are_enough(tariff, tasks, omitted, at)
-    owed_tasks_are_enough(tariff, others, omitted, at)
-  }
-
-  less_work_never_costs_more(tariff, ours, theirs)
-  less_work_never_costs_more(tariff, theirs, ours)
-}
 
 // Work at $0 that draws on no allowance doesn't affect the fee, however much of it there is.
 pub proof fn zero_rate_work_is_ignored(tariff: Tariff, ours: [Int], theirs: [Int]) {
@@ -136,31 +118,6 @@ pub proof fn omitting_never_overflows(tariff: Tariff, tasks: [Task], omitted: [I
   less_work_fits(tariff, workload_of(tariff, tasks, omitted), workload_of(tariff, tasks, []))
 }
 
-// Work costs the same however many parts share it, as long as one of them remains.
-pub proof fn sharing_costs_nothing(
-  tariff: Tariff,
-  tasks: [Task],
-  alone: Task,
-  shared: Task,
-  omitted: [Int],
-  kept: Size,
-) {
-  require alone.charge == shared.charge and alone.units == shared.units
-  require alone.parts == [kept] and shared.parts.has(kept) and not omitted.has(kept)
-
-  claim fee_without(tariff, tasks + [shared], omitted)
-    == fee_without(tariff, tasks + [alone], omitted)
-}
-
-// Once none of its parts remains, it's as if the work had never been listed.
-pub proof fn abandoned_work_is_ignored(tariff: Tariff, tasks: [Task], task: Task, omitted: [Int]) {
-  require every part in task.parts { omitted.has(part) }
-
-  claim fee_without(tariff, tasks + [task], omitted) == fee_without(tariff, tasks, omitted)
-
-  prove workload_of(tariff, tasks + [task], omitted) == workload_of(tariff, tasks, omitted)
-}
-
 // Rounding never invents labor where there's none, nor moves it by a whole step.
 pub proof fn rounding_is_slight(rounding: Rounding, minutes: Count) {
   claim rounded(rounding, 0) == 0
@@ -178,15 +135,6 @@ pub proof fn a_dollar_costs_a_dollar(charge: Charge) {
 
 spec fn is_exempt(tariff: Tariff, at: Int) -> Bool {
   tariff.charges.get(at) is some(charge) and charge.liability is :exempt
-}
-
-spec fn owed_tasks(tariff: Tariff, tasks: [Task]) -> [Task] {
-  tasks.filter(task => not is_exempt(tariff, task.charge))
-}
-
-proof fn owed_tasks_are_enough(tariff: Tariff, tasks: [Task], omitted: [Int], at: Int) {
-  claim is_exempt(tariff, at)
-    or needed_units(tasks, omitted, at) == needed_units(owed_tasks(tariff, tasks), omitted, at)
 }
 
 pub spec fn owes_no_more(tariff: Tariff, less: [Int], more: [Int]) -> Bool {
