@@ -5,6 +5,7 @@ pub module
 
 import ./src/amounts
 import ./src/fee_check
+import ./src/mistake
 import ./src/planner
 import ./src/report
 import ./src/request
@@ -46,7 +47,7 @@ pub type Plan = planner.Plan
 pub type Share = planner.Share
 pub type DroppedPart = planner.DroppedPart
 
-pub type Mistake = request.Mistake
+pub type Mistake = mistake.Mistake
 pub type NoSuchPart = request.NoSuchPart
 pub type CantPlan = planner.CantPlan
 pub type TooLarge = amounts.TooLarge

@@ -6,7 +6,8 @@ import ./double_entry
 import ./entered
 import ./estimate { Estimate, Task }
 import ./laws
-import ./request { Mistake, NoSuchPart, Request, SharedSearch }
+import ./mistake { Mistake }
+import ./request { NoSuchPart, Request, SharedSearch }
 import ./rules
 import ./schedule { Schedule }
 import ./tariff { Bill, HigherFee, Tariff }
@@ -42,7 +43,7 @@ pub data SearchOmission {
 // Fails with a Mistake, or with TooLarge.
 pub fn check(schedule: Schedule, request: Request) -> Findings {
   claim never panics
-  claim if schedule.tariff_for(request.category) is some(tariff)
+  claim if schedule.tariff_for(request.category) returns tariff
       and entered.is_sound(tariff.charges, request.parts, request.shared_searches) {
     if rules.fits(tariff, entered.workload(tariff, request, [])) {
       succeeds and answers.are_right_findings(tariff, request, result)
@@ -53,7 +54,7 @@ pub fn check(schedule: Schedule, request: Request) -> Findings {
     fails Mistake
   }
 
-  tariff = tariff_of(schedule, request)
+  tariff = schedule.tariff_for(request.category)
   findings_for(request, tariff, request.tasks(tariff.charges))
 }
 
@@ -61,7 +62,7 @@ pub fn check(schedule: Schedule, request: Request) -> Findings {
 // Mistake anywhere in the whole request, since `check` won't see those in what was withdrawn.
 pub fn narrow(schedule: Schedule, request: Request, names: [Text]) -> Request {
   claim never panics
-  claim if schedule.tariff_for(request.category) is some(tariff)
+  claim if schedule.tariff_for(request.category) returns tariff
       and entered.is_sound(tariff.charges, request.parts, request.shared_searches) {
     if every name in names { entered.has_part(request.parts, name) } {
       succeeds and entered.is_narrowed(request, names, result)
@@ -72,13 +73,8 @@ pub fn narrow(schedule: Schedule, request: Request, names: [Text]) -> Request {
     fails Mistake
   }
 
-  _ = request.tasks(tariff_of(schedule, request).charges)
+  _ = request.tasks(schedule.tariff_for(request.category).charges)
   request.without(names)
-}
-
-internal fn tariff_of(schedule: Schedule, request: Request) -> Tariff {
-  if schedule.wrong_bulk_kind() is some(kind) { fail Mistake.wrong_bulk_price(kind) }
-  schedule.tariff_for(request.category) else fail Mistake.unknown_category(request.category)
 }
 
 fn findings_for(request: Request, tariff: Tariff, tasks: [Task]) -> Findings {

@@ -4,7 +4,8 @@ import ./choice { Candidate, Choice }
 import ./entered
 import ./estimate { Estimate }
 import ./fee_check
-import ./request { Mistake, Request, Worth }
+import ./mistake { Mistake }
+import ./request { Request, Worth }
 import ./rules
 import ./schedule { Schedule }
 import ./tariff { HigherFee }
@@ -52,7 +53,7 @@ pub CantPlan is Shown {
 // Fails as `fee_check.check` does, or else with CantPlan.
 pub fn plan(schedule: Schedule, request: Request, budget: Amount, keep: [Text] = []) -> Advice {
   claim never panics
-  claim if schedule.tariff_for(request.category) is some(tariff)
+  claim if schedule.tariff_for(request.category) returns tariff
       and entered.is_sound(tariff.charges, request.parts, request.shared_searches) {
     if not rules.fits(tariff, entered.workload(tariff, request, [])) {
       fails TooLarge
@@ -65,7 +66,7 @@ pub fn plan(schedule: Schedule, request: Request, budget: Amount, keep: [Text] =
     fails Mistake
   }
 
-  tariff = fee_check.tariff_of(schedule, request)
+  tariff = schedule.tariff_for(request.category)
   tasks = request.tasks(tariff.charges)
   prove rules.workload_of(tariff, tasks, []) == entered.workload(tariff, request, [])
   priced = estimate.price(tariff, tasks, request.parts.size)

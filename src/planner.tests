@@ -1,5 +1,6 @@
 import ./amounts { TooLarge }
-import ./request { Mistake, Part }
+import ./mistake { Mistake }
+import ./request { Part }
 import ./tests/helpers { example_request, example_schedule }
 
 fn plan_for(request: Request, budget: Amount, keep: [Text] = []) -> Advice {

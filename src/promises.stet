@@ -8,8 +8,9 @@ import ./entered {
 }
 import ./fee_check { Omission, SearchOmission, check, narrow }
 import ./laws
+import ./mistake { Mistake }
 import ./planner { DroppedPart, plan }
-import ./request { Mistake, Request, SharedSearch }
+import ./request { Request, SharedSearch }
 import ./rules { cost, rounded }
 import ./schedule { Category, Schedule }
 import ./tariff { Charge, HigherFee, Line, Tariff, Work }
@@ -27,7 +28,7 @@ pub proof fn exempt_work_is_never_billed(schedule: Schedule, request: Request) {
   }
 
   if check(schedule, request) returns findings
-      and schedule.tariff_for(request.category) is some(tariff) {
+      and schedule.tariff_for(request.category) returns tariff {
     prove every at, line in findings.bill.lines {
       rules.is_right_line(tariff, workload(tariff, request, []), at, line)
         and line.charge == tariff.charges[at]
@@ -56,7 +57,7 @@ pub proof fn only_owed_totals_count(
     first.bill.fee == second.bill.fee
   }
 
-  if schedule.tariff_for(one.category) is some(tariff) {
+  if schedule.tariff_for(one.category) returns tariff {
     laws.less_work_never_costs_more(tariff, workload(tariff, one, []), workload(tariff, other, []))
     laws.less_work_never_costs_more(tariff, workload(tariff, other, []), workload(tariff, one, []))
   }
@@ -77,7 +78,7 @@ pub proof fn zero_rate_work_never_changes_a_fee(schedule: Schedule, one: Request
     first.bill.fee == second.bill.fee
   }
 
-  if schedule.tariff_for(one.category) is some(tariff) {
+  if schedule.tariff_for(one.category) returns tariff {
     laws.zero_rate_work_is_ignored(tariff, workload(tariff, one, []), workload(tariff, other, []))
   }
 }
@@ -87,7 +88,7 @@ pub proof fn zero_rate_work_never_changes_a_fee(schedule: Schedule, one: Request
 pub proof fn zero_rate_work_takes_no_allowance(schedule: Schedule, request: Request) {
   claim if check(schedule, request) returns findings
       and schedule.categories.get(request.category) is some(category)
-      and schedule.tariff_for(request.category) is some(tariff) {
+      and schedule.tariff_for(request.category) returns tariff {
     every line in findings.bill.lines {
       if line.charge.price == 0 {
         work = line.charge.work
@@ -105,7 +106,7 @@ pub proof fn zero_rate_work_takes_no_allowance(schedule: Schedule, request: Requ
   }
 
   if check(schedule, request) returns findings
-      and schedule.tariff_for(request.category) is some(tariff) {
+      and schedule.tariff_for(request.category) returns tariff {
     prove every at, line in findings.bill.lines {
       rules.is_right_line(tariff, workload(tariff, request, []), at, line)
         and line.charge == tariff.charges[at]
@@ -128,7 +129,7 @@ pub proof fn priced_work_gets_the_allowances(schedule: Schedule, request: Reques
 
   if check(schedule, request) returns findings
       and schedule.categories.get(request.category) is some(category)
-      and schedule.tariff_for(request.category) is some(tariff) {
+      and schedule.tariff_for(request.category) returns tariff {
     allowances_follow_prices(category, tariff, workload(tariff, request, []), findings.bill.lines)
   }
 }
@@ -233,13 +234,13 @@ pub proof fn a_small_fee_is_waived(schedule: Schedule, request: Request) {
 pub proof fn each_line_is_at_the_right_price(schedule: Schedule, request: Request) {
   claim if check(schedule, request) returns findings
       and schedule.categories.get(request.category) is some(category)
-      and schedule.tariff_for(request.category) is some(tariff) {
+      and schedule.tariff_for(request.category) returns tariff {
     every line in findings.bill.lines { is_at_the_right_price(schedule, category, tariff, line) }
   }
 
   if check(schedule, request) returns findings
       and schedule.categories.get(request.category) is some(category)
-      and schedule.tariff_for(request.category) is some(tariff) {
+      and schedule.tariff_for(request.category) returns tariff {
     prove every at, line in findings.bill.lines {
       is_at_the_right_price(schedule, category, tariff, line)
     } by {
@@ -298,8 +299,8 @@ pub proof fn a_bulk_price_never_raises_a_fee(
     and findings.bill.fee <= check(plainer, request).bill.fee
 
   if schedule.categories.get(request.category) is some(category)
-      and schedule.tariff_for(request.category) is some(ours)
-      and plainer.tariff_for(request.category) is some(theirs) {
+      and schedule.tariff_for(request.category) returns ours
+      and plainer.tariff_for(request.category) returns theirs {
     bulk_moves_no_charge(schedule, plainer, category, ours, theirs)
     fewer_bulk_prices_cost_no_less(ours, theirs, request)
   }
@@ -321,7 +322,7 @@ pub proof fn two_fees_mean_a_short_order(schedule: Schedule, request: Request) {
   }
 
   if check(schedule, request) returns findings
-      and schedule.tariff_for(request.category) is some(tariff) {
+      and schedule.tariff_for(request.category) returns tariff {
     prove every at, line in findings.bill.lines {
       rules.is_right_line(tariff, workload(tariff, request, []), at, line)
     }
@@ -340,12 +341,12 @@ pub proof fn higher_fee_is_as_if_withdrawn(
 ) {
   require check(schedule, request) returns _
   require every name in names { entered.has_part(request.parts, name) }
-  require schedule.tariff_for(request.category) is some(tariff)
+  require schedule.tariff_for(request.category) returns tariff
     and entered.is_higher_without(tariff, request, names, higher)
 
   claim check(schedule, narrow(schedule, request, names)).bill.higher_fee == higher
 
-  if schedule.tariff_for(request.category) is some(tariff)
+  if schedule.tariff_for(request.category) returns tariff
       and narrow(schedule, request, names) returns narrowed {
     narrowing_is_omitting(tariff, request, names, narrowed)
   }
@@ -361,7 +362,7 @@ pub proof fn omission_is_as_if_never_asked(
 
   claim check(schedule, narrow(schedule, request, [omission.part])).bill.fee == omission.fee
 
-  if schedule.tariff_for(request.category) is some(tariff)
+  if schedule.tariff_for(request.category) returns tariff
       and narrow(schedule, request, [omission.part]) returns narrowed {
     narrowing_is_omitting(tariff, request, [omission.part], narrowed)
   }
@@ -375,7 +376,7 @@ pub proof fn narrowing_never_costs_more(schedule: Schedule, request: Request, na
   claim check(schedule, narrow(schedule, request, names)).bill.fee
     <= check(schedule, request).bill.fee
 
-  if schedule.tariff_for(request.category) is some(tariff)
+  if schedule.tariff_for(request.category) returns tariff
       and narrow(schedule, request, names) returns narrowed {
     narrowing_is_omitting(tariff, request, names, narrowed)
   }
@@ -436,7 +437,7 @@ pub proof fn no_dropped_part_would_fit(
 
   withdrawing_gives_the_fee(schedule, request, others)
   if plan(schedule, request, budget, keep) returns :plan(chosen)
-      and schedule.tariff_for(request.category) is some(tariff) {
+      and schedule.tariff_for(request.category) returns tariff {
     putting_back_adds_worth(request, dropped_names(chosen), row.part)
     prove not wishes.is_allowed(tariff, request, budget, keep, others)
   }
@@ -465,7 +466,7 @@ pub proof fn no_withdrawal_beats_the_plan(
 
   if plan(schedule, request, budget, keep) returns _
       and narrow(schedule, request, names) returns rival
-      and schedule.tariff_for(request.category) is some(tariff) {
+      and schedule.tariff_for(request.category) returns tariff {
     withdrawing_gives_the_fee(schedule, request, names)
     prove rival.parts.sum(part => part.worth) == worth_without(request, names)
     prove wishes.is_allowed(tariff, request, budget, keep, names)

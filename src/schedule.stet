@@ -2,6 +2,7 @@
 import json { Json }
 import ./amounts { Amount, Count, Price, Time }
 import ./entered
+import ./mistake { Mistake }
 import ./tariff { BulkPrice, Charge, Direction, Liability, Rounding, Tariff, Work }
 
 pub data Schedule {
@@ -60,17 +61,16 @@ internal fn Schedule.wrong_bulk_kind(self) -> Text? {
   none
 }
 
-// Returns none if the schedule has no such category, or has a wrong bulk price.
-internal fn Schedule.tariff_for(self, category_name: Str) -> Tariff? {
+// Fails with a Mistake if the schedule has a wrong bulk price, or no such category.
+internal fn Schedule.tariff_for(self, category_name: Str) -> Tariff {
   claim never panics
-  claim (result is not none)
-    == (@categories.has(category_name) and entered.has_sound_bulk_prices(self))
-  claim if result is some(tariff) and @categories.get(category_name) is some(chosen) {
-    entered.is_tariff_for(self, chosen, tariff)
+  claim succeeds == (@categories.has(category_name) and entered.has_sound_bulk_prices(self))
+  claim if succeeds and @categories.get(category_name) is some(chosen) {
+    entered.is_tariff_for(self, chosen, result)
   }
 
-  if @wrong_bulk_kind() is not none { return none }
-  category = try @categories.get(category_name)
+  if @wrong_bulk_kind() is some(kind) { fail Mistake.wrong_bulk_price(kind) }
+  category = @categories.get(category_name) else fail Mistake.unknown_category(category_name)
   var charges = @charges_for(category, :search)
     + @charges_for(category, :review)
     + @charges_for(category, :copying)

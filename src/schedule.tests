@@ -14,16 +14,12 @@ const sample = `
   }
   `
 
-fn tariff_of(schedule: Schedule, category: Str) -> Tariff {
-  schedule.tariff_for(category) else panic("the sample has that category")
-}
-
 test "a tariff has the schedule's terms and its category's allowances" {
   schedule = Schedule.from_json(sample)
-  expect tariff_of(schedule, "media") is Tariff { free_minutes: 0, free_pages: 100, .. }
-  expect tariff_of(schedule, "firm") is Tariff { free_minutes: 120, waive_below: 25, .. }
-  expect tariff_of(schedule, "firm").rounding == Rounding { step_minutes: 15, direction: :nearest }
-  expect schedule.tariff_for("Media") is none
+  expect schedule.tariff_for("media") is Tariff { free_minutes: 0, free_pages: 100, .. }
+  expect schedule.tariff_for("firm") is Tariff { free_minutes: 120, waive_below: 25, .. }
+  expect schedule.tariff_for("firm").rounding == Rounding { step_minutes: 15, direction: :nearest }
+  expect schedule.tariff_for("Media") fails Mistake.unknown_category("Media")
 }
 
 test "a category decides what is exempt, and what its allowances cover" {
@@ -33,13 +29,13 @@ test "a category decides what is exempt, and what its allowances cover" {
     ("firm", [Liability.after_free_time, :in_full, :exempt]),
   )
 
-  charges = tariff_of(Schedule.from_json(sample), category).charges
+  charges = Schedule.from_json(sample).tariff_for(category).charges
   expect charges.size == 7
   for charge in charges { expect charge.liability == expected[Int(charge.work)] }
 }
 
 fn labor_order(schedule: Schedule) -> Text {
-  labor = tariff_of(schedule, "public").charges.filter(charge => charge.work.is_labor)
+  labor = schedule.tariff_for("public").charges.filter(charge => charge.work.is_labor)
   labor.map(charge => "{charge.work.name} {charge.rate}").join(", ")
 }
 
@@ -105,7 +101,7 @@ fn with_bulk(entries: Str) -> Text {
 
 test "a bulk price goes to the copies of its kind, and not to a grade of that name" {
   source = with_bulk(`"paper": {"from": 1, "price": 0.0749}`).replace("aide", "paper")
-  charges = tariff_of(Schedule.from_json(source), "media").charges
+  charges = Schedule.from_json(source).tariff_for("media").charges
   expect charges.filter(charge => charge.bulk is not none).map(charge => (charge.work, charge.bulk))
     == [(:copying, BulkPrice { from: 1, price: 0.0749 })]
 }

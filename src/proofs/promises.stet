@@ -128,16 +128,16 @@ proof fn there_is_one_order(schedule: Schedule, ours: [Charge], theirs: [Charge]
 }
 
 proof fn withdrawing_gives_the_fee(schedule: Schedule, request: Request, names: [Text]) {
-  require schedule.tariff_for(request.category) is some(tariff)
+  require schedule.tariff_for(request.category) returns tariff
     and is_sound(tariff.charges, request.parts, request.shared_searches)
     and rules.fits(tariff, workload(tariff, request, []))
   require every name in names { entered.has_part(request.parts, name) }
 
-  claim schedule.tariff_for(request.category) is some(tariff)
+  claim schedule.tariff_for(request.category) returns tariff
     and check(schedule, narrow(schedule, request, names)).bill.fee.units
       == entered.fee_without(tariff, request, names)
 
-  if schedule.tariff_for(request.category) is some(tariff)
+  if schedule.tariff_for(request.category) returns tariff
       and narrow(schedule, request, names) returns narrowed {
     narrowing_is_omitting(tariff, request, names, narrowed)
   }

@@ -3,9 +3,10 @@
 import ../amounts { Price, Time, Usd }
 import ../fee_check
 import ../model { Fees, Grade, Job, Level, Name, Offer, Terms, Topic, Unit, Units, Wish }
+import ../mistake { Mistake }
 import ../planner
 import ../report
-import ../request { Mistake, Part, Request, SharedSearch }
+import ../request { Part, Request, SharedSearch }
 import ../schedule { Category, RoundLabor, Schedule }
 import ../tariff { Work }
 
