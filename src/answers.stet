@@ -40,8 +40,7 @@ pub spec fn is_right_omission(
   fee: Amount,
   omission: Omission,
 ) -> Bool {
-  omission.fee.units == entered.fee_without(tariff, request, [omission.part])
-    and entered.is_higher_without(tariff, request, [omission.part], omission.higher_fee)
+  entered.are_fees_without(tariff, request, [omission.part], omission.fee, omission.higher_fee)
     and omission.fee + omission.saving == fee
 }
 
@@ -68,8 +67,9 @@ pub spec fn are_right_search_omissions(
     })
     and (every omission in omissions {
       (any shared in searches { is_for(omission, shared) })
-        and omission.fee.units == entered.fee_without(tariff, request, omission.parts)
-        and entered.is_higher_without(tariff, request, omission.parts, omission.higher_fee)
+        and entered.are_fees_without(
+          tariff, request, omission.parts, omission.fee, omission.higher_fee,
+        )
         and omission.fee + omission.saving == fee
     })
     and every at in 1..omissions.size {

@@ -1,7 +1,7 @@
 // What a schedule and a request mean, stated for the prover in the terms that they're entered in.
 // The code claims to agree with this, so nothing here may call the code.
 import unicode
-import ./amounts { Price }
+import ./amounts { Amount, Price }
 import ./estimate { Task }
 import ./request { Part, Request, SharedSearch }
 import ./rules
@@ -185,17 +185,20 @@ pub spec fn workload(tariff: Tariff, request: Request, omitted: [Text]) -> [Int]
   )
 }
 
+// The lower fee alone, for comparing. A fee that's shown is claimed by `are_fees_without`.
 pub spec fn fee_without(tariff: Tariff, request: Request, omitted: [Text]) -> Int {
   rules.fee(tariff, workload(tariff, request, omitted))
 }
 
-pub spec fn is_higher_without(
+// These are the request's two fees when the named parts are omitted.
+pub spec fn are_fees_without(
   tariff: Tariff,
   request: Request,
   omitted: [Text],
+  lower: Amount,
   higher: HigherFee,
 ) -> Bool {
-  rules.stands_for(higher, rules.higher_fee(tariff, workload(tariff, request, omitted)))
+  rules.are_right_fees(tariff, workload(tariff, request, omitted), lower, higher)
 }
 
 // `narrowed` is the request as it would have been entered without the named parts. It has no quote

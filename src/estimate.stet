@@ -41,10 +41,10 @@ pub fn price(tariff: Tariff, tasks: [Task], part_count: Size) -> Estimate {
 }
 
 pub fn Estimate.bill_without(self, omitted: [Size]) -> Bill {
+  spec left = rules.workload_of(@tariff, @tally.tasks, omitted)
+
   claim never panics
-  claim succeeds and result.fee.units == rules.fee_without(@tariff, @tally.tasks, omitted)
-  claim succeeds
-    and rules.stands_for(result.higher_fee, rules.higher_without(@tariff, @tally.tasks, omitted))
+  claim succeeds and rules.are_right_fees(@tariff, left, result.fee, result.higher_fee)
 
   workload = @tally.without(omitted)
   proof laws.omitting_never_overflows(@tariff, @tally.tasks, omitted)

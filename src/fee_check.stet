@@ -136,14 +136,15 @@ fn omit_searches(request: Request, priced: Estimate) -> List<SearchOmission> {
   for at, shared in request.shared_searches {
     invariant omissions.size == at and every done, omission in omissions {
       answers.is_for(omission, request.shared_searches[done])
-        and omission.fee.units == entered.fee_without(priced.tariff, request, omission.parts)
-        and entered.is_higher_without(priced.tariff, request, omission.parts, omission.higher_fee)
+        and entered.are_fees_without(
+          priced.tariff, request, omission.parts, omission.fee, omission.higher_fee,
+        )
         and omission.fee + omission.saving == priced.bill.fee
     }
 
     parts = shared.find_parts(positions)
     prove entered.are_same_parts(request, parts, shared.parts)
-    proof names_give_the_same_fee(request, priced, parts, shared.parts)
+    proof names_leave_the_same_work(request, priced, parts, shared.parts)
     proof laws.omitting_never_costs_more(priced.tariff, priced.tally.tasks, [], parts)
     without = priced.bill_without(parts)
     omissions.push(SearchOmission {
@@ -167,7 +168,7 @@ internal spec fn is_estimate_for(request: Request, priced: Estimate) -> Bool {
     and entered.lists_the_work(priced.tally.tasks, charges, request, parts, searches)
 }
 
-internal proof fn names_give_the_same_fee(
+internal proof fn names_leave_the_same_work(
   request: Request,
   priced: Estimate,
   positions: [Int],
@@ -177,10 +178,8 @@ internal proof fn names_give_the_same_fee(
   require positions.size <= 1 << 48, names.size <= 1 << 48
   require every at in positions { 0 <= at < request.parts.size }
 
-  claim rules.fee_without(priced.tariff, priced.tally.tasks, positions)
-    == entered.fee_without(priced.tariff, request, names)
-  claim rules.higher_without(priced.tariff, priced.tally.tasks, positions)
-    == rules.higher_fee(priced.tariff, entered.workload(priced.tariff, request, names))
+  claim rules.workload_of(priced.tariff, priced.tally.tasks, positions)
+    == entered.workload(priced.tariff, request, names)
 }
 
 fn compare(quote: Amount, fee: Amount) -> Verdict {

@@ -87,6 +87,12 @@ fn advise(request: Request, priced: Estimate, budget: Amount, keep: [Text]) -> A
   omitted = choice.omitted_by(candidates, best.drops)
   if best.fee > budget {
     proof nothing_fits(request, priced, budget, keep, candidates, best)
+    proof fee_check.names_leave_the_same_work(
+      request,
+      priced,
+      omitted,
+      wishes.names_not_kept(request, keep),
+    )
     return :no_plan(best.fee, priced.bill_without(omitted).higher_fee)
   }
 
@@ -146,7 +152,7 @@ fn describe(request: Request, priced: Estimate, best: Choice, omitted: [Size]) -
     part = request.parts[at]
     others = omitted.filter(other => other != at)
     prove entered.are_same_parts(request, others, names.filter(name => name != part.name))
-    proof fee_check.names_give_the_same_fee(
+    proof fee_check.names_leave_the_same_work(
       request,
       priced,
       others,
@@ -162,7 +168,7 @@ fn describe(request: Request, priced: Estimate, best: Choice, omitted: [Size]) -
   }
 
   prove dropped.map(row => row.part) == names
-  proof fee_check.names_give_the_same_fee(request, priced, omitted, names)
+  proof fee_check.names_leave_the_same_work(request, priced, omitted, names)
 
   total_worth = request.parts.sum(part => part.worth)
   Plan {

@@ -13,7 +13,7 @@ import ./planner { DroppedPart, plan }
 import ./request { Request, SharedSearch }
 import ./rules { cost, rounded }
 import ./schedule { Category, Schedule }
-import ./tariff { Charge, HigherFee, Line, Tariff, Work }
+import ./tariff { Bill, Charge, HigherFee, Line, Tariff, Work }
 import ./wishes { dropped_names, names_not_kept, worth_without }
 
 part proofs/promises
@@ -331,28 +331,30 @@ pub proof fn two_fees_mean_a_short_order(schedule: Schedule, request: Request) {
   }
 }
 
-// `check` and `plan` claim `is_higher_without` of each higher fee that leaves parts out. So each is
-// the higher fee of the request with those parts withdrawn.
-pub proof fn higher_fee_is_as_if_withdrawn(
+// `check` and `plan` claim `are_fees_without` of each pair of fees that leaves parts out. So those
+// are the fees of the request with the same parts withdrawn.
+pub proof fn fees_are_as_if_withdrawn(
   schedule: Schedule,
   request: Request,
   names: [Text],
+  lower: Amount,
   higher: HigherFee,
 ) {
   require check(schedule, request) returns _
   require every name in names { entered.has_part(request.parts, name) }
   require schedule.tariff_for(request.category) returns tariff
-    and entered.is_higher_without(tariff, request, names, higher)
+    and entered.are_fees_without(tariff, request, names, lower, higher)
 
-  claim check(schedule, narrow(schedule, request, names)).bill.higher_fee == higher
+  claim has_fees(check(schedule, narrow(schedule, request, names)).bill, lower, higher)
 
-  if schedule.tariff_for(request.category) returns tariff
-      and narrow(schedule, request, names) returns narrowed {
-    narrowing_is_omitting(tariff, request, names, narrowed)
-  }
+  withdrawing_gives_the_fees(schedule, request, names)
 }
 
-// The price shown without a part is the fee for the request with that part withdrawn.
+spec fn has_fees(bill: Bill, lower: Amount, higher: HigherFee) -> Bool {
+  bill.fee == lower and bill.higher_fee == higher
+}
+
+// The fees shown without a part are those of the request with that part withdrawn.
 pub proof fn omission_is_as_if_never_asked(
   schedule: Schedule,
   request: Request,
@@ -360,12 +362,13 @@ pub proof fn omission_is_as_if_never_asked(
 ) {
   require check(schedule, request) returns findings and findings.omissions.has(omission)
 
-  claim check(schedule, narrow(schedule, request, [omission.part])).bill.fee == omission.fee
+  claim has_fees(
+    check(schedule, narrow(schedule, request, [omission.part])).bill,
+    omission.fee,
+    omission.higher_fee,
+  )
 
-  if schedule.tariff_for(request.category) returns tariff
-      and narrow(schedule, request, [omission.part]) returns narrowed {
-    narrowing_is_omitting(tariff, request, [omission.part], narrowed)
-  }
+  withdrawing_gives_the_fees(schedule, request, [omission.part])
 }
 
 // Whichever parts are withdrawn, what's left is accepted too, and costs no more.
@@ -382,7 +385,7 @@ pub proof fn narrowing_never_costs_more(schedule: Schedule, request: Request, na
   }
 }
 
-// The price shown without a shared search is the fee for the request with its parts withdrawn.
+// The fees shown without a shared search are those of the request with its parts withdrawn.
 pub proof fn search_omission_is_as_if_withdrawn(
   schedule: Schedule,
   request: Request,
@@ -390,12 +393,16 @@ pub proof fn search_omission_is_as_if_withdrawn(
 ) {
   require check(schedule, request) returns findings and findings.search_omissions.has(omission)
 
-  claim check(schedule, narrow(schedule, request, omission.parts)).bill.fee == omission.fee
+  claim has_fees(
+    check(schedule, narrow(schedule, request, omission.parts)).bill,
+    omission.fee,
+    omission.higher_fee,
+  )
 
-  withdrawing_gives_the_fee(schedule, request, omission.parts)
+  withdrawing_gives_the_fees(schedule, request, omission.parts)
 }
 
-// A plan's fee is the fee for the request with its dropped parts withdrawn. That's within the
+// A plan's fees are those of the request with its dropped parts withdrawn. The lower is within the
 // budget, and what's left has every part that was to be kept.
 pub proof fn a_plan_keeps_to_its_limits(
   schedule: Schedule,
@@ -408,18 +415,19 @@ pub proof fn a_plan_keeps_to_its_limits(
     and dropped_names(chosen) == names
 
   claim if plan(schedule, request, budget, keep) returns :plan(chosen) {
-    check(schedule, narrow(schedule, request, names)).bill.fee == chosen.fee <= budget
+    has_fees(check(schedule, narrow(schedule, request, names)).bill, chosen.fee, chosen.higher_fee)
+      and chosen.fee <= budget
   }
 
   claim every name in keep {
     entered.has_part(narrow(schedule, request, names).parts, name)
   }
 
-  withdrawing_gives_the_fee(schedule, request, names)
+  withdrawing_gives_the_fees(schedule, request, names)
 }
 
-// The fee with a part put back is the fee with just the other dropped parts withdrawn. It's over
-// the budget, so no part is dropped for nothing.
+// The fees with a part put back are those with just the other dropped parts withdrawn. The lower is
+// over the budget, so no part is dropped for nothing.
 pub proof fn no_dropped_part_would_fit(
   schedule: Schedule,
   request: Request,
@@ -432,10 +440,14 @@ pub proof fn no_dropped_part_would_fit(
     and chosen.dropped.has(row)
     and others == dropped_names(chosen).filter(name => name != row.part)
 
-  claim check(schedule, narrow(schedule, request, others)).bill.fee == row.fee_if_put_back
+  claim has_fees(
+    check(schedule, narrow(schedule, request, others)).bill,
+    row.fee_if_put_back,
+    row.higher_fee_if_put_back,
+  )
   claim row.fee_if_put_back > budget
 
-  withdrawing_gives_the_fee(schedule, request, others)
+  withdrawing_gives_the_fees(schedule, request, others)
   if plan(schedule, request, budget, keep) returns :plan(chosen)
       and schedule.tariff_for(request.category) returns tariff {
     putting_back_adds_worth(request, dropped_names(chosen), row.part)
@@ -467,14 +479,14 @@ pub proof fn no_withdrawal_beats_the_plan(
   if plan(schedule, request, budget, keep) returns _
       and narrow(schedule, request, names) returns rival
       and schedule.tariff_for(request.category) returns tariff {
-    withdrawing_gives_the_fee(schedule, request, names)
+    withdrawing_gives_the_fees(schedule, request, names)
     prove rival.parts.sum(part => part.worth) == worth_without(request, names)
     prove wishes.is_allowed(tariff, request, budget, keep, names)
       == (entered.fee_without(tariff, request, names) <= budget.units)
   }
 }
 
-// When there's no plan, the fee shown is the fee with all but the parts to keep withdrawn.
+// When there's no plan, the fees shown are those with all but the parts to keep withdrawn.
 pub proof fn no_plan_gives_the_fee_to_keep(
   schedule: Schedule,
   request: Request,
@@ -484,11 +496,11 @@ pub proof fn no_plan_gives_the_fee_to_keep(
 ) {
   require names == names_not_kept(request, keep)
 
-  claim if plan(schedule, request, budget, keep) returns :no_plan(fee, _) {
-    check(schedule, narrow(schedule, request, names)).bill.fee == fee > budget
+  claim if plan(schedule, request, budget, keep) returns :no_plan(fee, higher) {
+    has_fees(check(schedule, narrow(schedule, request, names)).bill, fee, higher) and fee > budget
   }
 
   if plan(schedule, request, budget, keep) returns _ {
-    withdrawing_gives_the_fee(schedule, request, names)
+    withdrawing_gives_the_fees(schedule, request, names)
   }
 }

@@ -1,6 +1,6 @@
 // What a fee is, stated for the prover and in exact arithmetic. The code claims to agree with this,
 // so nothing here may call the code. Money is in cents.
-import ./amounts { Price }
+import ./amounts { Amount, Price }
 import ./estimate { Task }
 import ./tariff { Bill, Charge, HigherFee, Liability, Line, Rounding, Tariff, Work }
 
@@ -120,6 +120,18 @@ pub spec fn stands_for(higher: HigherFee, cents: Int) -> Bool {
   }
 }
 
+// A fee that's shown comes with its higher fee, so claim the two together, by this.
+pub spec fn are_right_fees(
+  tariff: Tariff,
+  workload: [Int],
+  lower: Amount,
+  higher: HigherFee,
+) -> Bool {
+  require tariff.charges.size == workload.size
+
+  lower.units == fee(tariff, workload) and stands_for(higher, higher_fee(tariff, workload))
+}
+
 pub spec fn is_right_line(tariff: Tariff, workload: [Int], at: Int, line: Line) -> Bool {
   require 0 <= at < tariff.charges.size == workload.size
 
@@ -139,8 +151,7 @@ pub spec fn is_right_bill(tariff: Tariff, workload: [Int], bill: Bill) -> Bool {
   require tariff.charges.size == workload.size
 
   bill.subtotal.units == subtotal(tariff, workload)
-    and bill.fee.units == fee(tariff, workload)
-    and stands_for(bill.higher_fee, higher_fee(tariff, workload))
+    and are_right_fees(tariff, workload, bill.fee, bill.higher_fee)
     and bill.lines.size == tariff.charges.size
     and every at, line in bill.lines { is_right_line(tariff, workload, at, line) }
 }
@@ -181,8 +192,4 @@ pub spec fn workload_of(tariff: Tariff, tasks: [Task], omitted: [Int]) -> [Int] 
 // The fee for a request when these parts are omitted.
 pub spec fn fee_without(tariff: Tariff, tasks: [Task], omitted: [Int]) -> Int {
   fee(tariff, workload_of(tariff, tasks, omitted))
-}
-
-pub spec fn higher_without(tariff: Tariff, tasks: [Task], omitted: [Int]) -> Int {
-  higher_fee(tariff, workload_of(tariff, tasks, omitted))
 }

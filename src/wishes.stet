@@ -1,7 +1,7 @@
 // What the best plan for a budget is, stated for the prover in the terms that a request is entered
 // in. The code claims to agree with this, so nothing here may call the code.
 import ./amounts { Amount }
-import ./entered { fee_without, has_part, is_higher_without }
+import ./entered { are_fees_without, fee_without, has_part }
 import ./planner { Advice, DroppedPart, Plan }
 import ./request { Request }
 import ./tariff { Tariff }
@@ -61,8 +61,7 @@ pub spec fn is_right_row(
 ) -> Bool {
   others = names.filter(name => name != row.part)
   (any part in request.parts { part.name == row.part and part.worth == row.worth })
-    and row.fee_if_put_back.units == fee_without(tariff, request, others)
-    and is_higher_without(tariff, request, others, row.higher_fee_if_put_back)
+    and are_fees_without(tariff, request, others, row.fee_if_put_back, row.higher_fee_if_put_back)
 }
 
 // The names are in the request's order, and none is repeated.
@@ -78,8 +77,7 @@ pub spec fn is_in_order(request: Request, names: [Text]) -> Bool {
 // Every figure in the plan is right for the parts that it drops.
 pub spec fn is_true_to(tariff: Tariff, request: Request, plan: Plan) -> Bool {
   names = dropped_names(plan)
-  plan.fee.units == fee_without(tariff, request, names)
-    and is_higher_without(tariff, request, names, plan.higher_fee)
+  are_fees_without(tariff, request, names, plan.fee, plan.higher_fee)
     and plan.parts.total == request.parts.size
     and plan.parts.kept == request.parts.size - names.size
     and plan.worth.total == worth_without(request, [])
@@ -104,8 +102,7 @@ pub spec fn is_right_advice(
         }
       }
     :no_plan(fee, higher) => fee > budget
-      and fee.units == fee_without(tariff, request, names_not_kept(request, keep))
-      and is_higher_without(tariff, request, names_not_kept(request, keep), higher)
+      and are_fees_without(tariff, request, names_not_kept(request, keep), fee, higher)
       and every rival: List<Text> { not is_allowed(tariff, request, budget, keep, rival) }
   }
 }

@@ -96,17 +96,13 @@ proof fn same_choice_same_figures(
 
   claim choice.fee_of(priced, candidates, drops)
     == entered.fee_without(priced.tariff, request, names)
-  claim rules.higher_without(
-    priced.tariff,
-    priced.tally.tasks,
-    choice.omitted_parts(candidates, drops),
-  ) == rules.higher_fee(priced.tariff, entered.workload(priced.tariff, request, names))
+  claim entered.are_same_parts(request, choice.omitted_parts(candidates, drops), names)
   claim choice.lost_by(candidates, drops)
     == wishes.worth_without(request, []) - wishes.worth_without(request, names)
 
   spec omitted = choice.omitted_parts(candidates, drops)
   prove entered.are_same_parts(request, omitted, names)
-  fee_check.names_give_the_same_fee(request, priced, omitted, names)
+  fee_check.names_leave_the_same_work(request, priced, omitted, names)
 
   prove choice.lost_by(candidates, drops)
     == request.parts.sum(part => if names.has(part.name) and not keep.has(part.name) {
@@ -155,29 +151,15 @@ proof fn nothing_fits(
   require is_best(priced, candidates, budget, best), best.fee > budget
   require every is_dropped in best.drops { is_dropped }
 
-  claim best.fee.units
-    == entered.fee_without(priced.tariff, request, wishes.names_not_kept(request, keep))
-  claim rules.higher_without(
-    priced.tariff,
-    priced.tally.tasks,
-    choice.omitted_parts(candidates, best.drops),
-  )
-    == rules.higher_fee(
-      priced.tariff,
-      entered.workload(priced.tariff, request, wishes.names_not_kept(request, keep)),
-    )
+  spec names = wishes.names_not_kept(request, keep)
+
+  claim best.fee.units == entered.fee_without(priced.tariff, request, names)
+  claim entered.are_same_parts(request, choice.omitted_parts(candidates, best.drops), names)
   claim every rival: List<Text> {
     not wishes.is_allowed(priced.tariff, request, budget, keep, rival)
   }
 
-  same_choice_same_figures(
-    request,
-    priced,
-    keep,
-    candidates,
-    best.drops,
-    wishes.names_not_kept(request, keep),
-  )
+  same_choice_same_figures(request, priced, keep, candidates, best.drops, names)
   prove every rival: List<Text> {
     not wishes.is_allowed(priced.tariff, request, budget, keep, rival)
   } by {

@@ -127,15 +127,17 @@ proof fn there_is_one_order(schedule: Schedule, ours: [Charge], theirs: [Charge]
   if count > 0 { there_is_one_order(schedule, ours, theirs, count - 1) }
 }
 
-proof fn withdrawing_gives_the_fee(schedule: Schedule, request: Request, names: [Text]) {
+proof fn withdrawing_gives_the_fees(schedule: Schedule, request: Request, names: [Text]) {
   require schedule.tariff_for(request.category) returns tariff
     and is_sound(tariff.charges, request.parts, request.shared_searches)
     and rules.fits(tariff, workload(tariff, request, []))
   require every name in names { entered.has_part(request.parts, name) }
 
   claim schedule.tariff_for(request.category) returns tariff
-    and check(schedule, narrow(schedule, request, names)).bill.fee.units
-      == entered.fee_without(tariff, request, names)
+    and check(schedule, narrow(schedule, request, names)) returns findings
+    and entered.are_fees_without(
+      tariff, request, names, findings.bill.fee, findings.bill.higher_fee,
+    )
 
   if schedule.tariff_for(request.category) returns tariff
       and narrow(schedule, request, names) returns narrowed {
