@@ -4,6 +4,7 @@
 pub module
 
 import ./src/amounts
+import ./src/checked_request
 import ./src/fee_check
 import ./src/mistake
 import ./src/planner
@@ -48,7 +49,7 @@ pub type Share = planner.Share
 pub type DroppedPart = planner.DroppedPart
 
 pub type Mistake = mistake.Mistake
-pub type NoSuchPart = request.NoSuchPart
+pub type NoSuchPart = checked_request.NoSuchPart
 pub type CantPlan = planner.CantPlan
 pub type TooLarge = amounts.TooLarge
 

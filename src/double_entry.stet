@@ -1,23 +1,16 @@
 // Finds the shared searches that seem to be entered under each of their parts as well. That could
 // be separate work, so it's only a warning.
+import ./checked_request { CheckedRequest }
 import ./entered
 import ./request { Request, SharedSearch }
 
 // Returns their names, in the request's order.
-pub fn suspects(request: Request) -> List<Text> {
-  proved require request.parts.all_distinct(part => part.name)
-  proved require every shared in request.shared_searches {
-    not shared.parts.is_empty()
-      and every name in shared.parts { entered.has_part(request.parts, name) }
-  }
+pub fn suspects(checked: CheckedRequest) -> List<Text> {
+  claim result == entered.possible_double_entries(checked.request)
 
-  claim succeeds and result == entered.possible_double_entries(request)
-
-  positions = request.part_positions()
   var names = List<Text>()
-  for shared in request.shared_searches {
-    parts = shared.find_parts(positions)
-    if is_under_each(request, shared, parts) { names.push(shared.name) }
+  for at, shared in checked.request.shared_searches {
+    if is_under_each(checked.request, shared, checked.search_parts[at]) { names.push(shared.name) }
   }
 
   names

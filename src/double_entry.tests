@@ -1,3 +1,9 @@
+import ./schedule { Schedule }
+
+const sample_schedule = `
+  {"hourly_rates": {"clerk": 20, "IT": 80, "judge": 200}, "categories": {"media": {"pays_for": []}}}
+  `
+
 const sample = `
   {
     "category": "media",
@@ -12,7 +18,7 @@ const sample = `
 
 fn is_suspected(shared: Str, texts_work: Str) -> Bool {
   request = Request.from_json(sample.replace("SHARED", shared).replace("WORK", texts_work))
-  suspects(request) == ["Server"]
+  suspects(CheckedRequest.of(Schedule.from_json(sample_schedule), request)) == ["Server"]
 }
 
 test "every part has to have just the search's minutes, at each of its grades" {

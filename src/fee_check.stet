@@ -2,12 +2,13 @@
 // with the agency's quote, and prices the request without each part and each shared search.
 import ./amounts { Amount, TooLarge }
 import ./answers
+import ./checked_request { CheckedRequest, NoSuchPart }
 import ./double_entry
 import ./entered
 import ./estimate { Estimate, Task }
 import ./laws
 import ./mistake { Mistake }
-import ./request { NoSuchPart, Request, SharedSearch }
+import ./request { Request, SharedSearch }
 import ./rules
 import ./schedule { Schedule }
 import ./tariff { Bill, HigherFee, Tariff }
@@ -54,8 +55,7 @@ pub fn check(schedule: Schedule, request: Request) -> Findings {
     fails Mistake
   }
 
-  tariff = schedule.tariff_for(request.category)
-  findings_for(request, tariff, request.tasks(tariff.charges))
+  findings_for(CheckedRequest.of(schedule, request))
 }
 
 // The request that's left when the named parts are withdrawn. Fails with NoSuchPart, or with a
@@ -73,20 +73,19 @@ pub fn narrow(schedule: Schedule, request: Request, names: [Text]) -> Request {
     fails Mistake
   }
 
-  _ = request.tasks(schedule.tariff_for(request.category).charges)
-  request.without(names)
+  CheckedRequest.of(schedule, request).without(names)
 }
 
-fn findings_for(request: Request, tariff: Tariff, tasks: [Task]) -> Findings {
-  proved require entered.is_sound(tariff.charges, request.parts, request.shared_searches)
-  proved require every task in tasks { task.fits(tariff.charges.size, request.parts.size) }
-  proved require entered.lists_the_work(
-    tasks, tariff.charges, request, request.parts, request.shared_searches,
-  )
+fn findings_for(checked: CheckedRequest) -> Findings {
+  claim succeeds
+    == rules.fits(checked.tariff, entered.workload(checked.tariff, checked.request, []))
+  claim if succeeds {
+    answers.are_right_findings(checked.tariff, checked.request, result)
+  }
 
-  claim succeeds == rules.fits(tariff, entered.workload(tariff, request, []))
-  claim if succeeds { answers.are_right_findings(tariff, request, result) }
-
+  request = checked.request
+  tariff = checked.tariff
+  tasks = checked.tasks()
   prove rules.workload_of(tariff, tasks, []) == entered.workload(tariff, request, [])
   priced = estimate.price(tariff, tasks, request.parts.size)
   fee = priced.bill.fee
@@ -120,18 +119,18 @@ fn findings_for(request: Request, tariff: Tariff, tasks: [Task]) -> Findings {
       :too_large => none
     },
     omissions,
-    search_omissions: omit_searches(request, priced),
-    possible_double_entries: double_entry.suspects(request),
+    search_omissions: omit_searches(checked, priced),
+    possible_double_entries: double_entry.suspects(checked),
   }
 }
 
-fn omit_searches(request: Request, priced: Estimate) -> List<SearchOmission> {
-  proved require is_estimate_for(request, priced)
+fn omit_searches(checked: CheckedRequest, priced: Estimate) -> List<SearchOmission> {
+  proved require is_estimate_for(checked.request, priced)
 
   claim succeeds
-    and answers.are_right_search_omissions(priced.tariff, request, priced.bill.fee, result)
+    and answers.are_right_search_omissions(priced.tariff, checked.request, priced.bill.fee, result)
 
-  positions = request.part_positions()
+  request = checked.request
   var omissions = List<SearchOmission>()
   for at, shared in request.shared_searches {
     invariant omissions.size == at and every done, omission in omissions {
@@ -142,7 +141,7 @@ fn omit_searches(request: Request, priced: Estimate) -> List<SearchOmission> {
         and omission.fee + omission.saving == priced.bill.fee
     }
 
-    parts = shared.find_parts(positions)
+    parts = checked.search_parts[at]
     prove entered.are_same_parts(request, parts, shared.parts)
     proof names_leave_the_same_work(request, priced, parts, shared.parts)
     proof laws.omitting_never_costs_more(priced.tariff, priced.tally.tasks, [], parts)

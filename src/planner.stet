@@ -1,5 +1,6 @@
 // Finds the best request that fits a budget.
 import ./amounts { Amount, TooLarge }
+import ./checked_request { CheckedRequest }
 import ./choice { Candidate, Choice }
 import ./entered
 import ./estimate { Estimate }
@@ -66,14 +67,17 @@ pub fn plan(schedule: Schedule, request: Request, budget: Amount, keep: [Text] =
     fails Mistake
   }
 
-  tariff = schedule.tariff_for(request.category)
-  tasks = request.tasks(tariff.charges)
+  checked = CheckedRequest.of(schedule, request)
+  tariff = checked.tariff
+  tasks = checked.tasks()
   prove rules.workload_of(tariff, tasks, []) == entered.workload(tariff, request, [])
   priced = estimate.price(tariff, tasks, request.parts.size)
-  advise(request, priced, budget, keep)
+  advise(checked, priced, budget, keep)
 }
 
-fn advise(request: Request, priced: Estimate, budget: Amount, keep: [Text]) -> Advice {
+fn advise(checked: CheckedRequest, priced: Estimate, budget: Amount, keep: [Text]) -> Advice {
+  spec request = checked.request
+
   proved require fee_check.is_estimate_for(request, priced)
 
   claim if wishes.can_plan(request, keep) {
@@ -82,7 +86,7 @@ fn advise(request: Request, priced: Estimate, budget: Amount, keep: [Text]) -> A
     fails CantPlan
   }
 
-  candidates = candidates_in(request, keep)
+  candidates = candidates_in(checked, keep)
   best = choice.best(priced, candidates, budget)
   omitted = choice.omitted_by(candidates, best.drops)
   if best.fee > budget {
@@ -100,22 +104,23 @@ fn advise(request: Request, priced: Estimate, budget: Amount, keep: [Text]) -> A
   proof names_are_the_same_choice(request, priced, keep, candidates, best.drops, omitted)
   proof same_choice_same_figures(request, priced, keep, candidates, best.drops, names)
   proof nothing_is_better(request, priced, budget, keep, candidates, best, names)
-  :plan(describe(request, priced, best, omitted))
+  :plan(describe(checked.request, priced, best, omitted))
 }
 
 // The parts that could be dropped, in the request's order.
-fn candidates_in(request: Request, keep: [Text]) -> List<Candidate> {
+fn candidates_in(checked: CheckedRequest, keep: [Text]) -> List<Candidate> {
+  spec request = checked.request
+
   claim succeeds == wishes.can_plan(request, keep)
   claim if succeeds { are_candidates(request, request.parts.size, keep, result) }
 
-  positions = request.part_positions()
   for name in keep {
-    if not positions.has(name) { fail CantPlan.no_part_to_keep(name) }
+    if not checked.has_part(name) { fail CantPlan.no_part_to_keep(name) }
   }
 
   kept = Set.of(keep)
   var candidates = List<Candidate>()
-  for at, part in request.parts {
+  for at, part in checked.request.parts {
     // Each part so far is a candidate unless it's kept.
     invariant are_candidates(request, at, keep, candidates)
     invariant candidates.size == request.parts[..at].count(done => not keep.has(done.name))

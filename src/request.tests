@@ -1,6 +1,6 @@
 import ./tests/helpers { failure_of }
 
-const sample = `
+pub const sample = `
   {
     "category": "media",
     "parts": [
@@ -14,44 +14,12 @@ const sample = `
   }
   `
 
-fn tasks_of(source: Str) -> List<Task> {
-  charges = [(Work.copying, "paper"), (Work.search, "clerk"), (Work.review, "clerk")].map(
-    ((work, rate)) => Charge { work, rate, price: 1, liability: :in_full }
-  )
-  Request.from_json(source).tasks(charges)
-}
-
-test "each piece of work is listed once, with the parts that need it" {
-  expect tasks_of(sample) == [
-    Task { charge: 2, units: 90, parts: [0] },
-    Task { charge: 0, units: 40, parts: [0] },
-    Task { charge: 1, units: 20, parts: [1] },
-    Task { charge: 1, units: 180, parts: [1, 0] },
-  ]
-}
-
-fn mistake_after(right: Str, wrong: Str) -> Text {
-  mistake = failure_of(() => tasks_of(sample.replace(right, wrong)))
-  "{mistake}"
-}
-
-test "a request that contradicts itself or the schedule is refused" {
-  expect mistake_after(`"paper"`, `"clerk"`)
-    == `the schedule has no page rate "clerk", which "Emails" uses for copying`
-  expect mistake_after(`"clerk": "3h"`, `"paper": "3h"`)
-    == `the schedule has no hourly rate "paper", which "Server" uses for search`
-  expect mistake_after(`"clerk": "1.5h"`, `"judge": "1.5h"`)
-    == `the schedule has no hourly rate "judge", which "Emails" uses for review`
-  expect mistake_after(`["Texts"]`, `["Calls"]`)
-    == `the search "Phone" names "Calls", which isn't a part`
-  expect mistake_after(`["Texts"]`, `[]`) == `the search "Phone" names no parts`
-  expect mistake_after(`"name": "Texts"`, `"name": "Emails"`) == `two parts are named "Emails"`
-  expect mistake_after(`"Phone"`, `"Server"`) == `two shared searches are named "Server"`
-}
-
 test "a misspelled field or a negative count is refused" {
-  expect tasks_of(sample.replace("review", "reveiw")) fails json.Error { .. }
-  expect tasks_of(sample.replace("40", "-40")) fails json.Error { path: "parts[0].pages.paper", .. }
+  expect Request.from_json(sample.replace("review", "reveiw")) fails json.Error { .. }
+  expect Request.from_json(sample.replace("40", "-40")) fails json.Error {
+    path: "parts[0].pages.paper",
+    ..,
+  }
 }
 
 test "an entry that would lose or distort work is refused, with where it is" {
@@ -83,13 +51,6 @@ test "a worth has to be a whole number from 1 to 100" {
   expect Request.from_json(with_worth(worth)) fails json.Error { path: "parts[1].worth", .. }
 }
 
-test "a name has to match in case and spacing" {
-  expect mistake_after(`"paper"`, `"Paper"`)
-    == `the schedule has no page rate "Paper", which "Emails" uses for copying`
-  expect mistake_after(`["Texts"]`, `["Texts "]`)
-    == `the search "Phone" names "Texts ", which isn't a part`
-}
-
 test "a shared search stays until the last of its parts is withdrawn" {
   request = Request.from_json(sample)
   narrowed = request.without(["Texts"])
@@ -105,8 +66,7 @@ test "the quote only stays if nothing is withdrawn" {
   expect request.without(["Emails"]).quote is none
 }
 
-test "withdrawing hides neither a wrong name nor a search without parts" {
-  expect Request.from_json(sample).without(["Calls"]) fails NoSuchPart { name: "Calls" }
+test "withdrawing doesn't hide a search without parts" {
   orphaned = Request.from_json(sample.replace(`["Texts"]`, `[]`))
   expect orphaned.without(["Texts"]).shared_searches.has(orphaned.shared_searches[1])
 }
