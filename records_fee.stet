@@ -10,6 +10,7 @@ import ./src/mistake
 import ./src/planner
 import ./src/report
 import ./src/request
+import ./src/savings
 import ./src/schedule
 import ./src/tariff
 
@@ -35,8 +36,8 @@ pub type SharedSearch = request.SharedSearch
 
 pub type Findings = fee_check.Findings
 pub type Verdict = fee_check.Verdict
-pub type Omission = fee_check.Omission
-pub type SearchOmission = fee_check.SearchOmission
+pub type Omission = savings.Omission
+pub type SearchOmission = savings.SearchOmission
 pub type Bill = tariff.Bill
 pub type HigherFee = tariff.HigherFee
 pub type Line = tariff.Line

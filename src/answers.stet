@@ -2,14 +2,15 @@
 // in. The code claims to agree with this, so nothing here may call the code.
 import ./amounts { Amount }
 import ./entered
-import ./fee_check { Findings, Omission, SearchOmission, Verdict }
-import ./request { Request, SharedSearch }
+import ./fee_check { Findings, Verdict }
+import ./request { Request }
 import ./rules
-import ./tariff { Tariff }
+import ./savings { Omission, SearchOmission }
+import ./tariff { HigherFee, Tariff }
 
 pub spec fn are_right_findings(tariff: Tariff, request: Request, findings: Findings) -> Bool {
   workload = entered.workload(tariff, request, [])
-  (bill, omissions) = (findings.bill, findings.omissions)
+  bill = findings.bill
   rules.is_right_bill(tariff, workload, bill)
     and rules.gives_allowances(tariff, workload, bill)
     and is_right_verdict(findings.verdict, request.quote, bill.fee)
@@ -17,78 +18,78 @@ pub spec fn are_right_findings(tariff: Tariff, request: Request, findings: Findi
       :exactly(higher) => is_right_verdict(findings.higher_verdict, request.quote, higher)
       :too_large => findings.higher_verdict is none
     })
-    and lists_every_part(request, omissions)
-    and (every omission in omissions { is_right_omission(tariff, request, bill.fee, omission) })
-    and (every at in 1..omissions.size {
-      is_ranked_before(request, omissions[at - 1], omissions[at])
-    })
+    and are_right_omissions(tariff, request, bill.fee, findings.omissions)
     and are_right_search_omissions(tariff, request, bill.fee, findings.search_omissions)
     and findings.possible_double_entries == entered.possible_double_entries(request)
 }
 
-spec fn lists_every_part(request: Request, omissions: [Omission]) -> Bool {
-  omissions.size == request.parts.size
-    and (every part in request.parts {
-      any omission in omissions { omission.part == part.name }
-    })
-    and every omission in omissions { entered.has_part(request.parts, omission.part) }
-}
+// A part or a shared search, with the parts that have to be withdrawn to be rid of it.
+pub spec data Subject { name: Text, parts: List<Text> }
 
-pub spec fn is_right_omission(
+// An omission of either kind.
+pub spec data Row { subject: Subject, fee: Amount, higher_fee: HigherFee, saving: Amount }
+
+pub spec fn are_right_omissions(
   tariff: Tariff,
   request: Request,
   fee: Amount,
-  omission: Omission,
+  omissions: [Omission],
 ) -> Bool {
-  entered.are_fees_without(tariff, request, [omission.part], omission.fee, omission.higher_fee)
-    and omission.fee + omission.saving == fee
+  subjects = request.parts.map(part => Subject { name: part.name, parts: [part.name] })
+  rows = omissions.map(omission => Row {
+    subject: Subject { name: omission.part, parts: [omission.part] },
+    fee: omission.fee,
+    higher_fee: omission.higher_fee,
+    saving: omission.saving,
+  })
+
+  are_right_rows(tariff, request, fee, subjects, rows)
 }
 
-// The larger saving comes first, and parts that save the same stay in the request's order.
-spec fn is_ranked_before(request: Request, first: Omission, second: Omission) -> Bool {
-  if first.saving != second.saving { return first.saving > second.saving }
-  every at, part in request.parts {
-    part.name != first.part or not entered.has_part(request.parts[..at], second.part)
-  }
-}
-
-// Each shared search is listed once, with the fee without all of its parts. They're ranked as the
-// parts are.
 pub spec fn are_right_search_omissions(
   tariff: Tariff,
   request: Request,
   fee: Amount,
   omissions: [SearchOmission],
 ) -> Bool {
-  searches = request.shared_searches
-  omissions.size == searches.size
-    and (every shared in searches {
-      any omission in omissions { is_for(omission, shared) }
-    })
-    and (every omission in omissions {
-      (any shared in searches { is_for(omission, shared) })
-        and entered.are_fees_without(
-          tariff, request, omission.parts, omission.fee, omission.higher_fee,
-        )
-        and omission.fee + omission.saving == fee
-    })
-    and every at in 1..omissions.size {
-      is_search_ranked_before(searches, omissions[at - 1], omissions[at])
-    }
+  subjects =
+    request.shared_searches.map(shared => Subject { name: shared.name, parts: shared.parts })
+  rows = omissions.map(omission => Row {
+    subject: Subject { name: omission.search, parts: omission.parts },
+    fee: omission.fee,
+    higher_fee: omission.higher_fee,
+    saving: omission.saving,
+  })
+
+  are_right_rows(tariff, request, fee, subjects, rows)
 }
 
-pub spec fn is_for(omission: SearchOmission, shared: SharedSearch) -> Bool {
-  omission.search == shared.name and omission.parts == shared.parts
-}
-
-spec fn is_search_ranked_before(
-  searches: [SharedSearch],
-  first: SearchOmission,
-  second: SearchOmission,
+// Each subject is listed once, with the fees without its parts, and what that saves of the whole
+// `fee`.
+pub spec fn are_right_rows(
+  tariff: Tariff,
+  request: Request,
+  fee: Amount,
+  subjects: [Subject],
+  rows: [Row],
 ) -> Bool {
+  rows.size == subjects.size
+    and (every subject in subjects {
+      any row in rows { row.subject == subject }
+    })
+    and (every row in rows {
+      subjects.has(row.subject)
+        and entered.are_fees_without(tariff, request, row.subject.parts, row.fee, row.higher_fee)
+        and row.fee + row.saving == fee
+    })
+    and every at in 1..rows.size { is_ranked_before(subjects, rows[at - 1], rows[at]) }
+}
+
+// The larger saving comes first, and those that save the same stay in the request's order.
+spec fn is_ranked_before(subjects: [Subject], first: Row, second: Row) -> Bool {
   if first.saving != second.saving { return first.saving > second.saving }
-  every at, shared in searches {
-    shared.name != first.search or every earlier in searches[..at] { earlier.name != second.search }
+  every at, subject in subjects {
+    subject != first.subject or not subjects[..at].has(second.subject)
   }
 }
 

@@ -1,5 +1,5 @@
 // Prices a request whole, and then with any of its parts omitted.
-import ./amounts { Amount, Count }
+import ./amounts { Count }
 import ./laws
 import ./rules
 import ./tally { Tally }

@@ -1,4 +1,4 @@
-import ./amounts { TooLarge }
+import ./amounts { Amount, TooLarge }
 import ./tariff { Charge }
 
 // A dollar a minute, so that a fee reads as the minutes that were billed.

@@ -3,9 +3,8 @@ import ./amounts { Amount, TooLarge }
 import ./checked_request { CheckedRequest }
 import ./choice { Candidate, Choice }
 import ./entered
-import ./estimate { Estimate }
-import ./fee_check
 import ./mistake { Mistake }
+import ./priced_request { PricedRequest }
 import ./request { Request, Worth }
 import ./rules
 import ./schedule { Schedule }
@@ -67,44 +66,32 @@ pub fn plan(schedule: Schedule, request: Request, budget: Amount, keep: [Text] =
     fails Mistake
   }
 
-  checked = CheckedRequest.of(schedule, request)
-  tariff = checked.tariff
-  tasks = checked.tasks()
-  prove rules.workload_of(tariff, tasks, []) == entered.workload(tariff, request, [])
-  priced = estimate.price(tariff, tasks, request.parts.size)
-  advise(checked, priced, budget, keep)
+  advise(PricedRequest.of(schedule, request), budget, keep)
 }
 
-fn advise(checked: CheckedRequest, priced: Estimate, budget: Amount, keep: [Text]) -> Advice {
-  spec request = checked.request
-
-  proved require fee_check.is_estimate_for(request, priced)
+fn advise(priced: PricedRequest, budget: Amount, keep: [Text]) -> Advice {
+  spec request = priced.checked.request
 
   claim if wishes.can_plan(request, keep) {
-    succeeds and wishes.is_right_advice(priced.tariff, request, budget, keep, result)
+    succeeds and wishes.is_right_advice(priced.checked.tariff, request, budget, keep, result)
   } else {
     fails CantPlan
   }
 
-  candidates = candidates_in(checked, keep)
-  best = choice.best(priced, candidates, budget)
+  candidates = candidates_in(priced.checked, keep)
+  best = choice.best(priced.estimate, candidates, budget)
   omitted = choice.omitted_by(candidates, best.drops)
   if best.fee > budget {
-    proof nothing_fits(request, priced, budget, keep, candidates, best)
-    proof fee_check.names_leave_the_same_work(
-      request,
-      priced,
-      omitted,
-      wishes.names_not_kept(request, keep),
-    )
-    return :no_plan(best.fee, priced.bill_without(omitted).higher_fee)
+    proof nothing_fits(priced, budget, keep, candidates, best)
+    to_keep = priced.bill_without(omitted)
+    return :no_plan(to_keep.fee, to_keep.higher_fee)
   }
 
   spec names = names_at(request, omitted)
-  proof names_are_the_same_choice(request, priced, keep, candidates, best.drops, omitted)
-  proof same_choice_same_figures(request, priced, keep, candidates, best.drops, names)
-  proof nothing_is_better(request, priced, budget, keep, candidates, best, names)
-  :plan(describe(checked.request, priced, best, omitted))
+  proof names_are_the_same_choice(priced, keep, candidates, best.drops, omitted)
+  proof same_choice_same_figures(priced, keep, candidates, best.drops, names)
+  proof nothing_is_better(priced, budget, keep, candidates, best, names)
+  :plan(describe(priced, best, omitted))
 }
 
 // The parts that could be dropped, in the request's order.
@@ -133,36 +120,30 @@ fn candidates_in(checked: CheckedRequest, keep: [Text]) -> List<Candidate> {
 }
 
 // `omitted` has the positions of the parts that `best` drops.
-fn describe(request: Request, priced: Estimate, best: Choice, omitted: [Size]) -> Plan {
+fn describe(priced: PricedRequest, best: Choice, omitted: [Size]) -> Plan {
+  spec request = priced.checked.request
   spec names = names_at(request, omitted)
 
-  proved require fee_check.is_estimate_for(request, priced)
   proved require every at in omitted { at < request.parts.size }
   proved require wishes.is_in_order(request, names)
-  proved require best.fee.units == entered.fee_without(priced.tariff, request, names)
   proved require best.lost
     == wishes.worth_without(request, []) - wishes.worth_without(request, names)
 
   claim succeeds
-    and wishes.is_true_to(priced.tariff, request, result)
+    and wishes.is_true_to(priced.checked.tariff, request, result)
     and wishes.dropped_names(result) == names
 
   prove entered.are_same_parts(request, omitted, names)
+  parts = priced.checked.request.parts
   var dropped = List<DroppedPart>()
   for done, at in omitted {
     invariant dropped.size == done and every n, row in dropped {
-      row.part == names[n] and wishes.is_right_row(priced.tariff, request, names, row)
+      row.part == names[n] and wishes.is_right_row(priced.checked.tariff, request, names, row)
     }
 
-    part = request.parts[at]
+    part = parts[at]
     others = omitted.filter(other => other != at)
     prove entered.are_same_parts(request, others, names.filter(name => name != part.name))
-    proof fee_check.names_leave_the_same_work(
-      request,
-      priced,
-      others,
-      names.filter(name => name != part.name),
-    )
     put_back = priced.bill_without(others)
     dropped.push(DroppedPart {
       part: part.name,
@@ -173,13 +154,12 @@ fn describe(request: Request, priced: Estimate, best: Choice, omitted: [Size]) -
   }
 
   prove dropped.map(row => row.part) == names
-  proof fee_check.names_leave_the_same_work(request, priced, omitted, names)
-
-  total_worth = request.parts.sum(part => part.worth)
+  planned = priced.bill_without(omitted)
+  total_worth = parts.sum(part => part.worth)
   Plan {
-    fee: best.fee,
-    higher_fee: priced.bill_without(omitted).higher_fee,
-    parts: Share { kept: request.parts.size - dropped.size, total: request.parts.size },
+    fee: planned.fee,
+    higher_fee: planned.higher_fee,
+    parts: Share { kept: parts.size - dropped.size, total: parts.size },
     worth: Share { kept: total_worth - best.lost, total: total_worth },
     dropped,
   }

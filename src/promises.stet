@@ -6,12 +6,13 @@ import ./entered {
   has_sound_bulk_prices, is_free_before, is_narrowed, is_tariff_for, is_sound, price_of, remains,
   shared_units, total_units, workload,
 }
-import ./fee_check { Omission, SearchOmission, check, narrow }
+import ./fee_check { check, narrow }
 import ./laws
 import ./mistake { Mistake }
 import ./planner { DroppedPart, plan }
 import ./request { Request, SharedSearch }
 import ./rules { cost, rounded }
+import ./savings { Omission, SearchOmission }
 import ./schedule { Category, Schedule }
 import ./tariff { Bill, Charge, HigherFee, Line, Tariff, Work }
 import ./wishes { dropped_names, names_not_kept, worth_without }

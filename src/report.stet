@@ -2,9 +2,10 @@
 import printf { replace_control_chars }
 import unicode
 import ./amounts { Amount, Count, Price, Time }
-import ./fee_check { Findings, Omission, SearchOmission, Verdict }
+import ./fee_check { Findings, Verdict }
 import ./planner { Advice, DroppedPart, Share }
 import ./request { Request }
+import ./savings { Omission, SearchOmission }
 import ./tariff { Bill, Charge, HigherFee, Line }
 
 // `withdrawn` names any parts that were taken out of the request before it was checked.

@@ -48,7 +48,7 @@ spec fn is_same_choice(
   names: [Text],
 ) -> Bool {
   drops.size == candidates.size
-    and names.size <= 1 << 48
+    and entered.fits_in_a_list(names)
     and (every name in keep { not names.has(name) })
     and every at, candidate in candidates {
       drops[at] == names.has(name_at(request, candidate.part))
@@ -60,14 +60,14 @@ spec fn drops_for(request: Request, candidates: [Candidate], names: [Text]) -> [
 }
 
 proof fn names_are_the_same_choice(
-  request: Request,
-  priced: Estimate,
+  priced: PricedRequest,
   keep: [Text],
   candidates: [Candidate],
   drops: [Bool],
   omitted: [Size],
 ) {
-  require fee_check.is_estimate_for(request, priced)
+  spec request = priced.checked.request
+
   require are_candidates(request, request.parts.size, keep, candidates)
   require drops.size == candidates.size, omitted == choice.omitted_parts(candidates, drops)
   require every later, part in omitted {
@@ -83,26 +83,27 @@ proof fn names_are_the_same_choice(
 }
 
 proof fn same_choice_same_figures(
-  request: Request,
-  priced: Estimate,
+  priced: PricedRequest,
   keep: [Text],
   candidates: [Candidate],
   drops: [Bool],
   names: [Text],
 ) {
-  require fee_check.is_estimate_for(request, priced), candidates.size <= 1 << 48
+  spec request = priced.checked.request
+
+  require entered.fits_in_a_list(candidates)
   require are_candidates(request, request.parts.size, keep, candidates)
   require is_same_choice(request, keep, candidates, drops, names)
 
-  claim choice.fee_of(priced, candidates, drops)
-    == entered.fee_without(priced.tariff, request, names)
+  claim choice.fee_of(priced.estimate, candidates, drops)
+    == entered.fee_without(priced.checked.tariff, request, names)
   claim entered.are_same_parts(request, choice.omitted_parts(candidates, drops), names)
   claim choice.lost_by(candidates, drops)
     == wishes.worth_without(request, []) - wishes.worth_without(request, names)
 
   spec omitted = choice.omitted_parts(candidates, drops)
   prove entered.are_same_parts(request, omitted, names)
-  fee_check.names_leave_the_same_work(request, priced, omitted, names)
+  priced_request.names_leave_the_same_work(priced, omitted, names)
 
   prove choice.lost_by(candidates, drops)
     == request.parts.sum(part => if names.has(part.name) and not keep.has(part.name) {
@@ -128,77 +129,83 @@ proof fn same_choice_same_tie(
   claim if choice.keeps_first(ours, theirs) { wishes.keeps_first(request, our_names, their_names) }
 }
 
-spec fn is_best(priced: Estimate, candidates: [Candidate], budget: Amount, best: Choice) -> Bool {
+spec fn is_best(
+  priced: PricedRequest,
+  candidates: [Candidate],
+  budget: Amount,
+  best: Choice,
+) -> Bool {
   best.drops.size == candidates.size
-    and choice.is_right(priced, candidates, best)
+    and choice.is_right(priced.estimate, candidates, best)
     and every rival: List<Bool> {
-      if choice.is_affordable(priced, candidates, budget, rival) {
-        best.fee <= budget and choice.is_no_worse(priced, candidates, best, rival)
+      if choice.is_affordable(priced.estimate, candidates, budget, rival) {
+        best.fee <= budget and choice.is_no_worse(priced.estimate, candidates, best, rival)
       }
     }
 }
 
 proof fn nothing_fits(
-  request: Request,
-  priced: Estimate,
+  priced: PricedRequest,
   budget: Amount,
   keep: [Text],
   candidates: [Candidate],
   best: Choice,
 ) {
-  require fee_check.is_estimate_for(request, priced), candidates.size <= 1 << 48
+  spec request = priced.checked.request
+  spec names = wishes.names_not_kept(request, keep)
+
+  require entered.fits_in_a_list(candidates)
   require are_candidates(request, request.parts.size, keep, candidates)
   require is_best(priced, candidates, budget, best), best.fee > budget
   require every is_dropped in best.drops { is_dropped }
 
-  spec names = wishes.names_not_kept(request, keep)
-
-  claim best.fee.units == entered.fee_without(priced.tariff, request, names)
+  claim best.fee.units == entered.fee_without(priced.checked.tariff, request, names)
   claim entered.are_same_parts(request, choice.omitted_parts(candidates, best.drops), names)
   claim every rival: List<Text> {
-    not wishes.is_allowed(priced.tariff, request, budget, keep, rival)
+    not wishes.is_allowed(priced.checked.tariff, request, budget, keep, rival)
   }
 
-  same_choice_same_figures(request, priced, keep, candidates, best.drops, names)
+  same_choice_same_figures(priced, keep, candidates, best.drops, names)
   prove every rival: List<Text> {
-    not wishes.is_allowed(priced.tariff, request, budget, keep, rival)
+    not wishes.is_allowed(priced.checked.tariff, request, budget, keep, rival)
   } by {
     if every name in keep { not rival.has(name) } {
       spec drops = drops_for(request, candidates, rival)
-      same_choice_same_figures(request, priced, keep, candidates, drops, rival)
+      same_choice_same_figures(priced, keep, candidates, drops, rival)
     }
   }
 }
 
 proof fn nothing_is_better(
-  request: Request,
-  priced: Estimate,
+  priced: PricedRequest,
   budget: Amount,
   keep: [Text],
   candidates: [Candidate],
   best: Choice,
   names: [Text],
 ) {
-  require fee_check.is_estimate_for(request, priced), candidates.size <= 1 << 48
+  spec request = priced.checked.request
+
+  require entered.fits_in_a_list(candidates)
   require are_candidates(request, request.parts.size, keep, candidates)
   require is_best(priced, candidates, budget, best), best.fee <= budget
   require is_same_choice(request, keep, candidates, best.drops, names)
 
-  claim wishes.is_allowed(priced.tariff, request, budget, keep, names)
+  claim wishes.is_allowed(priced.checked.tariff, request, budget, keep, names)
   claim every rival: List<Text> {
-    if wishes.is_allowed(priced.tariff, request, budget, keep, rival) {
-      wishes.is_preferred(priced.tariff, request, names, rival)
+    if wishes.is_allowed(priced.checked.tariff, request, budget, keep, rival) {
+      wishes.is_preferred(priced.checked.tariff, request, names, rival)
     }
   }
 
-  same_choice_same_figures(request, priced, keep, candidates, best.drops, names)
+  same_choice_same_figures(priced, keep, candidates, best.drops, names)
   prove every rival: List<Text> {
-    if wishes.is_allowed(priced.tariff, request, budget, keep, rival) {
-      wishes.is_preferred(priced.tariff, request, names, rival)
+    if wishes.is_allowed(priced.checked.tariff, request, budget, keep, rival) {
+      wishes.is_preferred(priced.checked.tariff, request, names, rival)
     }
   } by {
     spec drops = drops_for(request, candidates, rival)
-    same_choice_same_figures(request, priced, keep, candidates, drops, rival)
+    same_choice_same_figures(priced, keep, candidates, drops, rival)
     same_choice_same_tie(request, keep, candidates, best.drops, names, drops, rival)
   }
 }

@@ -7,6 +7,7 @@ import ../mistake { Mistake }
 import ../planner
 import ../report
 import ../request { Part, Request, SharedSearch }
+import ../savings { Omission, SearchOmission }
 import ../schedule { Category, RoundLabor, Schedule }
 import ../tariff { Work }
 
@@ -66,7 +67,7 @@ test "the fee and each omission match the model" (terms: Terms, jobs: List<Job>)
   expected = Topic.all.map(omitted => {
     rest = Topic.all.filter(topic => topic != omitted)
     Fees { lower: fee, higher } = model.fees(terms, jobs, rest)
-    fee_check.Omission {
+    Omission {
       part: omitted.name,
       fee,
       higher_fee: :exactly(higher),
@@ -83,7 +84,7 @@ test "each shared search's fee matches the model" (terms: Terms, jobs: List<Job>
   expected = request.shared_searches.map(shared => {
     rest = Topic.all.filter(topic => not shared.parts.has(topic.name))
     Fees { lower: fee, higher } = model.fees(terms, jobs, rest)
-    fee_check.SearchOmission {
+    SearchOmission {
       search: shared.name,
       parts: shared.parts,
       fee,
