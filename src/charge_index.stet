@@ -5,35 +5,45 @@ import ./estimate { Task }
 import ./rules
 import ./tariff { Charge, Work }
 
-// Where each kind of work at each rate is in a tariff's charges.
+// Where each kind of work at each rate is in a tariff's charges. There's a map for each kind of
+// work, since looking up a pair would copy the rate's name.
 pub type ChargeIndex {
-  positions: Map<(Work, Text), Size>,
+  positions: [Map<Text, Size>; 3],
   pub readonly charges: ProofOnly<List<Charge>>,
 }
-  claim entered.has_no_repeats(@charges)
-  claim every key, at in @positions {
-    at < @charges.size and (@charges[at].work, @charges[at].rate) == key
-  }
-  claim every charge in @charges { @positions.has((charge.work, charge.rate)) }
+  claim entered.has_no_repeats(@charges) and are_positions_of(@charges, @positions)
+
+spec fn are_positions_of(charges: [Charge], positions: [Map<Text, Size>; 3]) -> Bool {
+  (every work: Work {
+    every rate, at in positions[Int(work)] {
+      at < charges.size and charges[at].work == work and charges[at].rate == rate
+    }
+  }) and every charge in charges { positions[Int(charge.work)].has(charge.rate) }
+}
 
 pub fn ChargeIndex.of(charges: [Charge]) -> ChargeIndex {
   proved require entered.has_no_repeats(charges)
 
   claim result.charges == charges
 
-  var positions = Map<(Work, Text), Size>()
-  for at, charge in charges { positions[(charge.work, charge.rate)] = at }
+  var positions: [Map<Text, Size>; 3] = [Map(), Map(), Map()]
+  for at, charge in charges {
+    invariant are_positions_of(charges[..at], positions)
+
+    positions[Int(charge.work)][charge.rate] = at
+  }
+
   ChargeIndex { positions, charges: proof_only(charges) }
 }
 
 pub fn ChargeIndex.has(self, work: Work, rate: Str) -> Bool {
   claim result == entered.has_charge(@charges, work, rate)
 
-  @positions.has((work, rate))
+  @positions[Int(work)].has(rate)
 }
 
 fn ChargeIndex.find(self, work: Work, rate: Str) -> Size {
-  @positions.get((work, rate)) else panic("the request's rates have been checked")
+  @positions[Int(work)].get(rate) else panic("the request's rates have been checked")
 }
 
 // Adds a task for each rate, which all of `parts` need.
