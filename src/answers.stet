@@ -11,6 +11,7 @@ import ./tariff { HigherFee, Tariff }
 pub spec fn are_right_findings(tariff: Tariff, request: Request, findings: Findings) -> Bool {
   workload = entered.workload(tariff, request, [])
   bill = findings.bill
+  (by_part, by_search) = (part_rows(findings.omissions), search_rows(findings.search_omissions))
   rules.is_right_bill(tariff, workload, bill)
     and rules.gives_allowances(tariff, workload, bill)
     and is_right_verdict(findings.verdict, request.quote, bill.fee)
@@ -18,50 +19,41 @@ pub spec fn are_right_findings(tariff: Tariff, request: Request, findings: Findi
       :exactly(higher) => is_right_verdict(findings.higher_verdict, request.quote, higher)
       :too_large => findings.higher_verdict is none
     })
-    and are_right_omissions(tariff, request, bill.fee, findings.omissions)
-    and are_right_search_omissions(tariff, request, bill.fee, findings.search_omissions)
+    and are_right_rows(tariff, request, bill.fee, part_subjects(request), by_part)
+    and are_right_rows(tariff, request, bill.fee, search_subjects(request), by_search)
     and findings.possible_double_entries == entered.possible_double_entries(request)
 }
 
 // A part or a shared search, with the parts that have to be withdrawn to be rid of it.
-pub spec data Subject { name: Text, parts: List<Text> }
+pub data Subject { name: Text, parts: List<Text> }
 
 // An omission of either kind.
-pub spec data Row { subject: Subject, fee: Amount, higher_fee: HigherFee, saving: Amount }
+pub data Row { subject: Subject, fee: Amount, higher_fee: HigherFee, saving: Amount }
 
-pub spec fn are_right_omissions(
-  tariff: Tariff,
-  request: Request,
-  fee: Amount,
-  omissions: [Omission],
-) -> Bool {
-  subjects = request.parts.map(part => Subject { name: part.name, parts: [part.name] })
-  rows = omissions.map(omission => Row {
+pub spec fn part_subjects(request: Request) -> [Subject] {
+  request.parts.map(part => Subject { name: part.name, parts: [part.name] })
+}
+
+pub spec fn search_subjects(request: Request) -> [Subject] {
+  request.shared_searches.map(shared => Subject { name: shared.name, parts: shared.parts })
+}
+
+pub spec fn part_rows(omissions: [Omission]) -> [Row] {
+  omissions.map(omission => Row {
     subject: Subject { name: omission.part, parts: [omission.part] },
     fee: omission.fee,
     higher_fee: omission.higher_fee,
     saving: omission.saving,
   })
-
-  are_right_rows(tariff, request, fee, subjects, rows)
 }
 
-pub spec fn are_right_search_omissions(
-  tariff: Tariff,
-  request: Request,
-  fee: Amount,
-  omissions: [SearchOmission],
-) -> Bool {
-  subjects =
-    request.shared_searches.map(shared => Subject { name: shared.name, parts: shared.parts })
-  rows = omissions.map(omission => Row {
+pub spec fn search_rows(omissions: [SearchOmission]) -> [Row] {
+  omissions.map(omission => Row {
     subject: Subject { name: omission.search, parts: omission.parts },
     fee: omission.fee,
     higher_fee: omission.higher_fee,
     saving: omission.saving,
   })
-
-  are_right_rows(tariff, request, fee, subjects, rows)
 }
 
 // Each subject is listed once, with the fees without its parts, and what that saves of the whole
@@ -89,7 +81,8 @@ pub spec fn are_right_rows(
 spec fn is_ranked_before(subjects: [Subject], first: Row, second: Row) -> Bool {
   if first.saving != second.saving { return first.saving > second.saving }
   every at, subject in subjects {
-    subject != first.subject or not subjects[..at].has(second.subject)
+    subject.name != first.subject.name
+      or every earlier in subjects[..at] { earlier.name != second.subject.name }
   }
 }
 

@@ -43,6 +43,14 @@ pub fn ChargeIndex.has(self, work: Work, rate: Str) -> Bool {
 }
 
 fn ChargeIndex.find(self, work: Work, rate: Str) -> Size {
+  proved require entered.has_charge(@charges, work, rate)
+
+  claim never panics
+  claim result < @charges.size
+  claim every at, charge in @charges {
+    (at == result) == (charge.work == work and charge.rate == rate)
+  }
+
   @positions[Int(work)].get(rate) else panic("the request's rates have been checked")
 }
 
@@ -67,6 +75,12 @@ pub fn ChargeIndex.add_labor(
   }
 
   for rate, time in times {
+    invariant every at, charge in @charges {
+      is_done = charge.work == work and not _rest.has(charge.rate)
+      minutes = if is_done { times.get(charge.rate)?.minutes else 0 } else { 0 }
+      grows_by(old tasks, tasks, at, minutes, parts)
+    }
+
     tasks.push(Task { charge: @find(work, rate), units: time.minutes, parts })
   }
 }
@@ -90,6 +104,12 @@ pub fn ChargeIndex.add_copying(
   }
 
   for rate, units in pages {
+    invariant every at, charge in @charges {
+      is_done = charge.work is :copying and not _rest.has(charge.rate)
+      copies = if is_done { pages.get(charge.rate) else 0 } else { 0 }
+      grows_by(old tasks, tasks, at, copies, parts)
+    }
+
     tasks.push(Task { charge: @find(:copying, rate), units, parts })
   }
 }

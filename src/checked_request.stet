@@ -198,6 +198,17 @@ pub fn CheckedRequest.tasks(self) -> List<Task> {
     invariant every task in tasks { task.fits(charges.size, parts.size) }
     invariant entered.lists_the_work(tasks, charges, @request, parts, searches[..at])
 
+    prove are_parts_of(@request, shared, @search_parts[at])
+    prove entered.is_sound_search(charges, parts, shared)
+    prove every positions: List<Int> {
+      every names: List<Text> {
+        if entered.are_same_parts(@request, positions, names) {
+          entered.remains(shared, names)
+            == any part in @search_parts[at] { not positions.has(part) }
+        }
+      }
+    }
+
     @index.add_labor(edit tasks, :search, shared.search, @search_parts[at])
   }
 

@@ -133,6 +133,7 @@ fn describe(priced: PricedRequest, best: Choice, omitted: [Size]) -> Plan {
     and wishes.is_true_to(priced.checked.tariff, request, result)
     and wishes.dropped_names(result) == names
 
+  prove request.parts.all_distinct(part => part.name)
   prove entered.are_same_parts(request, omitted, names)
   parts = priced.checked.request.parts
   var dropped = List<DroppedPart>()

@@ -369,7 +369,17 @@ pub proof fn omission_is_as_if_never_asked(
     omission.higher_fee,
   )
 
-  withdrawing_gives_the_fees(schedule, request, [omission.part])
+  if schedule.tariff_for(request.category) returns tariff {
+    prove entered.are_fees_without(
+      tariff,
+      request,
+      [omission.part],
+      omission.fee,
+      omission.higher_fee,
+    )
+  }
+
+  fees_are_as_if_withdrawn(schedule, request, [omission.part], omission.fee, omission.higher_fee)
 }
 
 // Whichever parts are withdrawn, what's left is accepted too, and costs no more.

@@ -1,9 +1,11 @@
 // Prices a request without each part and without each shared search, and ranks what that saves.
 import ./amounts { Amount }
-import ./answers
+import ./answers { Row, Subject }
 import ./entered
 import ./priced_request { PricedRequest }
 import ./tariff { HigherFee }
+
+part proofs/savings
 
 // What the request costs without one part. The savings needn't add up to the fee, since searches,
 // allowances and the threshold are shared.
@@ -20,39 +22,49 @@ pub data SearchOmission {
 }
 
 pub fn of_parts(priced: PricedRequest) -> List<Omission> {
-  spec checked = priced.checked
+  spec subjects = answers.part_subjects(priced.checked.request)
 
-  claim succeeds
-    and answers.are_right_omissions(
-      checked.tariff, checked.request, priced.estimate.bill.fee, result,
-    )
+  claim succeeds and are_right_rows(priced, subjects, answers.part_rows(result))
 
   parts = priced.checked.request.parts
   groups: List<List<Size>> = List.filled_by(parts.size, at => [at])
-  ranked(priced, groups).map(row => Omission {
+  ranking = ranked(priced, groups)
+  omissions = ranking.map(row => Omission {
     part: parts[row.group].name,
     fee: row.fee,
     higher_fee: row.higher_fee,
     saving: row.saving,
   })
+
+  prove parts.all_distinct(part => part.name)
+  proof ranking_gives_right_rows(priced, groups, ranking, subjects, answers.part_rows(omissions))
+  omissions
 }
 
 pub fn of_searches(priced: PricedRequest) -> List<SearchOmission> {
-  spec checked = priced.checked
+  spec subjects = answers.search_subjects(priced.checked.request)
 
-  claim succeeds
-    and answers.are_right_search_omissions(
-      checked.tariff, checked.request, priced.estimate.bill.fee, result,
-    )
+  claim succeeds and are_right_rows(priced, subjects, answers.search_rows(result))
 
   searches = priced.checked.request.shared_searches
-  ranked(priced, priced.checked.search_parts).map(row => SearchOmission {
+  groups = priced.checked.search_parts
+  ranking = ranked(priced, groups)
+  omissions = ranking.map(row => SearchOmission {
     search: searches[row.group].name,
     parts: searches[row.group].parts,
     fee: row.fee,
     higher_fee: row.higher_fee,
     saving: row.saving,
   })
+
+  prove searches.all_distinct(shared => shared.name)
+  proof ranking_gives_right_rows(priced, groups, ranking, subjects, answers.search_rows(omissions))
+  omissions
+}
+
+spec fn are_right_rows(priced: PricedRequest, subjects: [Subject], rows: [Row]) -> Bool {
+  checked = priced.checked
+  answers.are_right_rows(checked.tariff, checked.request, priced.estimate.bill.fee, subjects, rows)
 }
 
 // What the request costs without one group of parts. `group` is its position among the groups.
@@ -65,15 +77,7 @@ fn ranked(priced: PricedRequest, groups: [List<Size>]) -> List<GroupOmission> {
     every at in parts { at < priced.checked.request.parts.size }
   }
 
-  claim succeeds and result.size == groups.size and every at in 0..groups.size {
-    any row in result { row.group == at }
-  }
-
-  claim succeeds and every row in result { is_right(priced, groups, row) }
-  claim succeeds and every at in 1..result.size {
-    (first, second) = (result[at - 1], result[at])
-    first.saving > second.saving or (first.saving == second.saving and first.group < second.group)
-  }
+  claim succeeds and is_ranking_of(priced, groups, result)
 
   var rows = List<GroupOmission>()
   for group, parts in groups {
@@ -87,15 +91,4 @@ fn ranked(priced: PricedRequest, groups: [List<Size>]) -> List<GroupOmission> {
 
   rows.sort_by(row => row.fee)
   rows
-}
-
-spec fn is_right(priced: PricedRequest, groups: [List<Size>], row: GroupOmission) -> Bool {
-  (tariff, request) = (priced.checked.tariff, priced.checked.request)
-  row.group < groups.size
-    and row.fee + row.saving == priced.estimate.bill.fee
-    and every names: List<Text> {
-      if entered.are_same_parts(request, groups[row.group], names) {
-        entered.are_fees_without(tariff, request, names, row.fee, row.higher_fee)
-      }
-    }
 }
