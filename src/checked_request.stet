@@ -66,7 +66,6 @@ fn check_parts(parts: [Part], index: ChargeIndex) -> Map<Str, Size> {
   var names = Set<List<Str>>(), positions = Map<Str, Size>()
   for at, part in parts {
     invariant entered.is_sound(index.charges, parts[..at], [])
-    invariant are_positions_of(parts[..at], positions)
     invariant every words: List<Text> {
       names.has(words) == any done in parts[..at] { unicode.words(done.name) == words }
     }
@@ -186,7 +185,6 @@ pub fn CheckedRequest.tasks(self) -> List<Task> {
 
   var tasks = List<Task>()
   for at, part in @request.parts {
-    invariant every task in tasks { task.fits(charges.size, parts.size) }
     invariant entered.lists_the_work(tasks, charges, @request, parts[..at], [])
 
     @index.add_labor(edit tasks, :search, part.search, [at])
@@ -195,7 +193,6 @@ pub fn CheckedRequest.tasks(self) -> List<Task> {
   }
 
   for at, shared in @request.shared_searches {
-    invariant every task in tasks { task.fits(charges.size, parts.size) }
     invariant entered.lists_the_work(tasks, charges, @request, parts, searches[..at])
 
     prove are_parts_of(@request, shared, @search_parts[at])

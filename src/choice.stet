@@ -49,9 +49,11 @@ pub fn best(priced: Estimate, candidates: [Candidate], budget: Amount) -> Choice
   while open.pop() is some(choice) {
     decreases open.sum(waiting => steps_left(candidates.size - waiting.drops.size))
     invariant best.drops.size == candidates.size and is_right(priced, candidates, best)
+    invariant every waiting in open { is_right(priced, candidates, waiting) }
+
+    // The best so far is only over the budget if no choice fits.
     invariant best.fee <= budget
       or (cheapest > budget and every is_dropped in best.drops { is_dropped })
-    invariant every waiting in open { is_right(priced, candidates, waiting) }
 
     // Every choice within the budget is either beaten already, or still to come.
     invariant every rival: List<Bool> {

@@ -157,10 +157,6 @@ pub spec fn are_same_parts(request: Request, positions: [Int], names: [Text]) ->
   every at, part in request.parts { positions.has(at) == names.has(part.name) }
 }
 
-// A List has room for 2^48 items, and a proof's sequences have no limit. So what's known of every
-// List, as in `lists_the_work`, is only known of a sequence that fits in one.
-pub spec fn fits_in_a_list<T: Exact>(items: [T]) -> Bool { items.size <= 1 << 48 }
-
 // Whichever of the request's parts are omitted, the tasks put just the work of `parts` and
 // `searches` under each charge. So none is lost, repeated, or given to the wrong charge or parts.
 pub spec fn lists_the_work(

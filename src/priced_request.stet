@@ -62,27 +62,6 @@ pub fn PricedRequest.bill_without(self, omitted: [Size]) -> Bill {
     }
   }
 
-  prove every names: List<Text> {
-    if entered.are_same_parts(request, omitted, names) {
-      rules.workload_of(@estimate.tariff, @estimate.tally.tasks, omitted)
-        == entered.workload(@checked.tariff, request, names)
-    }
-  } by {
-    names_leave_the_same_work(self, omitted, names)
-  }
-
   proof laws.omitting_never_costs_more(@estimate.tariff, @estimate.tally.tasks, [], omitted)
   @estimate.bill_without(omitted)
-}
-
-// An estimate omits parts by their positions, and a request by their names.
-pub proof fn names_leave_the_same_work(priced: PricedRequest, positions: [Int], names: [Text]) {
-  spec request = priced.checked.request
-
-  require entered.are_same_parts(request, positions, names)
-  require entered.fits_in_a_list(positions), entered.fits_in_a_list(names)
-  require every at in positions { 0 <= at < request.parts.size }
-
-  claim rules.workload_of(priced.estimate.tariff, priced.estimate.tally.tasks, positions)
-    == entered.workload(priced.checked.tariff, request, names)
 }

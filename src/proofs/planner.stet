@@ -2,6 +2,10 @@
 // the one is the best of the other. Nothing here runs.
 part of planner
 
+// A List has room for 2^48 items, and a proof's sequences have no limit. So what's known of every
+// List, as in `entered.lists_the_work`, is only known of a sequence that fits in one.
+spec fn fits_in_a_list<T: Exact>(items: [T]) -> Bool { items.size <= 1 << 48 }
+
 spec fn name_at(request: Request, at: Int) -> Text { request.parts.get(at)?.name else "" }
 
 spec fn names_at(request: Request, positions: [Int]) -> [Text] {
@@ -48,7 +52,7 @@ spec fn is_same_choice(
   names: [Text],
 ) -> Bool {
   drops.size == candidates.size
-    and entered.fits_in_a_list(names)
+    and fits_in_a_list(names)
     and (every name in keep { not names.has(name) })
     and every at, candidate in candidates {
       drops[at] == names.has(name_at(request, candidate.part))
@@ -82,6 +86,18 @@ proof fn names_are_the_same_choice(
   prove entered.are_same_parts(request, omitted, names_at(request, omitted))
 }
 
+// An estimate omits parts by their positions, and a request by their names.
+proof fn names_leave_the_same_work(priced: PricedRequest, positions: [Int], names: [Text]) {
+  spec request = priced.checked.request
+
+  require entered.are_same_parts(request, positions, names)
+  require fits_in_a_list(positions), fits_in_a_list(names)
+  require every at in positions { 0 <= at < request.parts.size }
+
+  claim rules.workload_of(priced.estimate.tariff, priced.estimate.tally.tasks, positions)
+    == entered.workload(priced.checked.tariff, request, names)
+}
+
 proof fn same_choice_same_figures(
   priced: PricedRequest,
   keep: [Text],
@@ -91,7 +107,7 @@ proof fn same_choice_same_figures(
 ) {
   spec request = priced.checked.request
 
-  require entered.fits_in_a_list(candidates)
+  require fits_in_a_list(candidates)
   require are_candidates(request, request.parts.size, keep, candidates)
   require is_same_choice(request, keep, candidates, drops, names)
 
@@ -103,7 +119,7 @@ proof fn same_choice_same_figures(
 
   spec omitted = choice.omitted_parts(candidates, drops)
   prove entered.are_same_parts(request, omitted, names)
-  priced_request.names_leave_the_same_work(priced, omitted, names)
+  names_leave_the_same_work(priced, omitted, names)
 
   prove choice.lost_by(candidates, drops)
     == request.parts.sum(part => if names.has(part.name) and not keep.has(part.name) {
@@ -154,7 +170,7 @@ proof fn nothing_fits(
   spec request = priced.checked.request
   spec names = wishes.names_not_kept(request, keep)
 
-  require entered.fits_in_a_list(candidates)
+  require fits_in_a_list(candidates)
   require are_candidates(request, request.parts.size, keep, candidates)
   require is_best(priced, candidates, budget, best), best.fee > budget
   require every is_dropped in best.drops { is_dropped }
@@ -186,7 +202,7 @@ proof fn nothing_is_better(
 ) {
   spec request = priced.checked.request
 
-  require entered.fits_in_a_list(candidates)
+  require fits_in_a_list(candidates)
   require are_candidates(request, request.parts.size, keep, candidates)
   require is_best(priced, candidates, budget, best), best.fee <= budget
   require is_same_choice(request, keep, candidates, best.drops, names)
