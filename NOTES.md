@@ -38,7 +38,8 @@ Where there are two fees, "fee" and "cost" mean the lower, which bills a short o
     and `.5`, `5.`, `1.500` and `1,000` aren't. The largest is 92233720368547758.07.
 - White space in a name is Unicode's, so it includes line breaks, but not a zero-width space or U+FEFF.
   Of two names that differ only in that, the refusal gives the later one, as it was entered.
-- A request with several mistakes may be refused for any of them.
+- A request with several mistakes may be refused for any of them. A shared search that names a part
+  more than once is refused for naming it "twice".
 - Different searches may name the same part. `--without` and `--keep` may name a part twice, and it's
   counted and listed once.
 - A shared search that has only one part left can be warned of as a double entry. So withdrawing the

@@ -41,7 +41,7 @@ Mail archive        $34.00  $407.50  Mayor's email; Deputy's email
 The first table is the bill. The second gives the fee without each part, with the largest saving
 first. The savings needn't add up to the fee. Here neither email part saves the search of the mail
 archive, since the other still needs it. So the last table gives the fee without all of a search's
-parts.
+parts. Their own work goes too, and so does any other search that only they need.
 
 To see the whole report for a narrower request, withdraw parts by `--without`. That report isn't
 compared with the quote, which was for the whole request.
@@ -72,10 +72,10 @@ The plan drops parts until the fee is at most the budget, and keeps as much wort
 part a `worth` in the request to say how much you want it. Of the plans that keep the most, it's the
 cheapest. The last column is the plan's fee with that one part restored.
 
-With `--budget`, `--keep PART` forbids dropping a part, and can be repeated. If those parts alone cost
-too much, you're told so, as in `No plan: the parts to keep cost $267.50`. Parts that `--without`
-withdraws go first, so they can't be kept, and the plan neither counts nor lists them. At most 20 parts
-may be neither withdrawn nor kept, whatever the budget.
+`--keep PART` forbids dropping a part. It can be repeated, and is a wrong option without `--budget`. If
+those parts alone cost too much, you're told so, as in `No plan: the parts to keep cost $267.50`. Parts
+that `--without` withdraws go first, so keeping one is refused, and the plan neither counts nor lists
+them. At most 20 parts may be neither withdrawn nor kept, whatever the budget.
 
 ## What to enter
 
@@ -161,9 +161,10 @@ for 10m, both at $40/h. Either choice gives $80, but freeing the technician's ti
     "page_rates": {"paper": 0.10, "color": 0.50},
     "bulk_pages": {"paper": {"from": 1000, "price": 0.08}}
 
-When a request is billed for `from` or more pages of a kind, all of those pages are at the bulk price.
-Each kind is counted by itself, over the whole request, after the free pages, which still go by the
-ordinary prices. Each fee without a part or a search, or in a plan, goes by the pages that are left.
+When a request is billed for `from` or more pages of a kind, all of those pages are at the bulk price,
+and the line is marked `(bulk)`. Each kind is counted by itself, over the whole request, after the free
+pages, which still go by the ordinary prices. Each fee without a part or a search, or in a plan, goes by
+the pages that are left.
 
 A smaller order pays the ordinary price, **unless that would cost more than `from` pages do in bulk.**
 Then it's billed as `from` pages, so that dropping a part never raises your fee. Here 800 pages are $80
@@ -237,7 +238,7 @@ part, or more than 20 parts could be dropped.
 prices above. The gap from the quote is exact, and in the right direction, for both fees. Also:
 
 - Exempt work is never billed, and other work at $0 is billed whole for $0.00. Neither uses an
-  allowance, and two requests that differ only in such work have the same fee, if both are priced.
+  allowance, and adding or removing either leaves the fee as it was, if both requests are priced.
 - A shared search is charged once, however many parts it serves, and until none of them remains. The
   possible double entries are just those that the rule for `Check:` gives, in the request's order.
 - The free time and pages are given once: the category's allowance, or all that work with a price can
