@@ -257,7 +257,7 @@ test "the printed report has all the work, and the model's figures" (
 
   var billed = Set<Unit>(), subtotal: Usd = 0
   for row in rows {
-    [first, second] = row.label.words().list() else continue
+    [first, second, ..] = row.label.words().list() else continue
     if Work.from_name(first) is some(work) and Grade.from_name(second) is some(grade) {
       billed.add(Unit { work, grade })
       subtotal += dollars_in(row.cells[row.cells.size - 1])
